@@ -1,0 +1,71 @@
+// The rebate that a shop is due on a month's purchases.
+import ./money { Paise }
+
+// A rate in hundredths of a percent.
+pub type Rate = Int where 0 <= it <= 10_000
+pub type Threshold = Paise where it >= 0
+
+// Once the month's purchases reach `from`, all of them earn `rate`.
+pub data Slab { from: Threshold, rate: Rate }
+
+pub type Scheme { pub readonly slabs: List<Slab> }
+  claim rises(@slabs)
+
+spec fn rises(slabs: [Slab]) -> Bool {
+  every later in 0..slabs.size {
+    every earlier in 0..later {
+      slabs[earlier].from < slabs[later].from and slabs[earlier].rate < slabs[later].rate
+    }
+  }
+}
+
+// Returns none unless each slab has a higher threshold and a higher rate than the one before it.
+pub fn Scheme.of(slabs: [Slab]) -> Scheme? {
+  claim if result is some(scheme) { scheme.slabs == slabs } else { not rises(slabs) }
+
+  for at in 1..slabs.size {
+    invariant rises(slabs[..min(at, slabs.size)])
+
+    if slabs[at - 1].from >= slabs[at].from or slabs[at - 1].rate >= slabs[at].rate { return none }
+  }
+
+  Scheme { slabs: copy slabs }
+}
+
+pub fn Scheme.standard() -> Scheme {
+  Scheme {
+    slabs: [
+      Slab { from: 25_000_00, rate: 100 },
+      Slab { from: 50_000_00, rate: 200 },
+      Slab { from: 1_00_000_00, rate: 350 },
+    ],
+  }
+}
+
+pub fn Scheme.rate(self, purchases: Paise) -> Rate {
+  // It's the best rate that the purchases have reached, or 0 if they have reached none.
+  claim every slab in @slabs {
+    if slab.from <= purchases { slab.rate <= result }
+  }
+
+  claim result == 0 or any slab in @slabs { slab.from <= purchases and slab.rate == result }
+
+  at = @slabs.find_last_where(slab => slab.from <= purchases) else return 0
+  @slabs[at].rate
+}
+
+// Purchases are below zero on a device that has seen a return but not yet its order.
+pub fn Scheme.rebate(self, purchases: Paise) -> Paise {
+  claim result * 10_000 <= purchases * @rate(purchases) < (result + 1) * 10_000
+
+  // The shop never owes anything, and never gets more than it spent.
+  claim 0 <= result <= max(purchases, 0)
+
+  Int(i128(purchases) * @rate(purchases) / 10_000)
+}
+
+pub proof fn buying_more_never_earns_less(scheme: Scheme, less: Paise, more: Paise) {
+  require less <= more
+
+  claim scheme.rebate(less) <= scheme.rebate(more)
+}

@@ -1,0 +1,30 @@
+test "the whole month earns the rate of the highest threshold that it reaches" {
+  scheme = Scheme.standard()
+  expect scheme.rebate(24_999_99) == 0
+  expect scheme.rebate(25_000_00) == 250_00
+  expect scheme.rebate(49_999_99) == 499_99
+  expect scheme.rebate(50_000_00) == 1_000_00
+  expect scheme.rebate(99_999_99) == 1_999_99
+  expect scheme.rebate(1_00_000_00) == 3_500_00
+}
+
+test "a fraction of a paisa is dropped" {
+  expect Scheme.standard().rebate(1_00_000_28) == 3_500_00
+  expect Scheme.standard().rebate(1_00_000_29) == 3_500_01
+}
+
+test "nothing is due unless something was bought" {
+  scheme = Scheme.of([Slab { from: 0, rate: 10_000 }]) else panic("one slab is in order")
+  expect scheme.rebate(each(0, -1, Int.min_value())) == 0
+  expect scheme.rebate(Int.max_value()) == Int.max_value()
+}
+
+test "thresholds and rates both have to rise" {
+  second = each(
+    Slab { from: 100, rate: 6 },
+    Slab { from: 99, rate: 6 },
+    Slab { from: 101, rate: 5 },
+    Slab { from: 101, rate: 4 },
+  )
+  expect Scheme.of([Slab { from: 100, rate: 5 }, second]) is none
+}
