@@ -1,0 +1,33 @@
+// The documents that devices exchange about one shop's month. None changes once it's made.
+import time
+import ./money { Paise }
+
+pub type DeviceId = Size
+
+// Each device numbers its own slips and notes, so it needs nobody's agreement to make one.
+pub data Serial { device: DeviceId, number: Size }
+
+Serial is Ordered
+
+pub type Price = Paise where it >= 1
+pub type Kind = order | goods_returned
+
+// An order or a return. Slips are the evidence that notes rest on.
+pub data Slip { serial: Serial, date: time.Date, kind: Kind, price: Price }
+
+// What the slip adds to the shop's purchases.
+pub fn Slip.value(self) -> Paise {
+  if @kind is :order { @price } else { -@price }
+}
+
+// A correction to the shop's credit: a credit note, or a reversal if `amount` is negative.
+//
+// Its evidence is the slips in `covers`, on top of the evidence of the note that it `follows`.
+pub data Note {
+  serial: Serial,
+  date: time.Date,
+  follows: Serial?,  // This is none for the month's first correction.
+  covers: List<Slip>,
+  purchases: Paise,  // The total of all its evidence.
+  amount: Paise,
+}
