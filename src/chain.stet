@@ -1,6 +1,11 @@
 // The notes that stand for one shop's month, each following the one before it.
+//
+// Devices that are out of touch can each issue a note that follows the same one. Those notes
+// overlap, since they correct the same credit. Only the best ranked stands, and the others fall
+// with every note that follows them. Learning of more notes can only add rivals, so a note that
+// has fallen never stands again, and the chain doesn't depend on the order in which notes arrive.
 import time
-import ./documents { Note, Serial, Slip }
+import ./documents { Note, Refusal, Serial, Slip }
 import ./money { Paise }
 import ./scheme { Scheme }
 
@@ -71,4 +76,64 @@ pub fn Chain.correct(edit self, serial: Serial, today: time.Date) -> Note? {
   @notes.push(note)
   @uncovered.clear()
   note
+}
+
+// Takes in a note that was issued before, here or elsewhere. Returns the notes that fall as a
+// result: this one if it loses, and otherwise the ones that it displaces.
+pub fn Chain.offer(edit self, note: Note) -> List<Note> {
+  claim if fails { identical(self, old self) }
+  claim @purchases == old @purchases
+  claim if succeeds {
+    (result == [note] and identical(self, old self))
+      or (@notes.last() == note and @notes[..@notes.size - 1] + result == old @notes)
+  }
+
+  at = @place_after(note.follows) else return [note]
+  if @notes.get(at) is some(rival) and not outranks(note, rival) { return [note] }
+
+  var uncovered = slips_in(@notes[at..]) + @uncovered
+  remove_each(edit uncovered, note.covers)
+  if not @adds_up(note, purchases_before(@notes, at)) { fail Refusal.wrong_amount }
+
+  displaced = @notes.split_off(at)
+  @notes.push(note)
+  @uncovered = uncovered
+  displaced
+}
+
+// Where a note that follows this one would stand, or none if this one doesn't stand.
+fn Chain.place_after(self, follows: Serial?) -> Size? {
+  serial = follows else return 0
+  at = try @notes.find_last_where(note => note.serial == serial)
+  at + 1
+}
+
+// The earlier note wins, since the shop has had it longer, and then the one with more evidence.
+// Any fixed order would give the right credit, so a device with a wrong clock does no harm.
+fn outranks(note: Note, rival: Note) -> Bool {
+  (note.date, -note.covers.size, note.serial) < (rival.date, -rival.covers.size, rival.serial)
+}
+
+fn Chain.adds_up(self, note: Note, earlier_purchases: Paise) -> Bool {
+  not note.covers.is_empty()
+    and note.purchases == earlier_purchases + note.covers.sum(slip => slip.value())
+    and note.amount == @scheme.rebate(note.purchases) - @scheme.rebate(earlier_purchases)
+}
+
+fn slips_in(notes: [Note]) -> List<Slip> {
+  claim result.sum(slip => slip.value()) == covered_value(notes)
+
+  notes.flat_map(note => note.covers)
+}
+
+fn remove_each(edit slips: List<Slip>, unwanted: [Slip]) {
+  claim if succeeds {
+    slips.sum(slip => slip.value())
+      == (old slips).sum(slip => slip.value()) - unwanted.sum(slip => slip.value())
+  }
+
+  for slip in unwanted {
+    at = slips.find(slip) else fail Refusal.unknown_evidence
+    _ = slips.remove(at)
+  }
 }

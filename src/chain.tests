@@ -28,3 +28,64 @@ test "a return that falls below a threshold reverses the difference" {
   expect reversal.amount == -600_00 and reversal.follows == serial(0, 1)
   expect chain.credit() == 400_00
 }
+
+const first_order = order(0, 1, 30_000_00)
+const second_order = order(1, 1, 40_000_00)
+
+fn chain_of(slips: [Slip]) -> Chain {
+  var chain = Chain.new(Scheme.standard())
+  for slip in slips { chain.add_slip(slip) }
+  chain
+}
+
+fn Chain.issue(edit self, device: Size, date: Int) -> Note {
+  @correct(serial(device, @notes.size + 1), day(date)) else panic("a correction is due")
+}
+
+// The note that a device issues when it knows only these slips.
+fn first_note(device: Size, date: Int, slips: [Slip]) -> Note {
+  var chain = chain_of(slips)
+  chain.issue(device, date)
+}
+
+test "of two overlapping notes, the same one stands whichever arrives first" {
+  (winner, loser) = each(
+    (first_note(1, 1, [second_order]), first_note(0, 2, [first_order, second_order])),  // earlier
+    (first_note(1, 1, [first_order, second_order]), first_note(0, 1, [first_order])),  // fuller
+    (first_note(0, 1, [first_order]), first_note(1, 1, [first_order])),  // lower serial
+  )
+  (first, second) = each((winner, loser), (loser, winner))
+
+  var chain = chain_of([first_order, second_order])
+  expect chain.offer(first).is_empty()
+  expect chain.offer(second) == [loser]
+  expect chain.notes == [winner]
+}
+
+test "a note falls with the one that it follows, and its slips are covered afresh" {
+  var chain = chain_of([first_order])
+  credit = chain.issue(0, 2)
+  chain.add_slip(returned(0, 2, 1_000_00))
+  reversal = chain.issue(0, 3)
+
+  rival = first_note(1, 1, [second_order])
+  chain.add_slip(second_order)
+  expect chain.offer(rival) == [credit, reversal]
+  expect chain.issue(2, 4).covers == [first_order, returned(0, 2, 1_000_00)]
+  expect chain.credit() == 1_380_00
+
+  var late = chain_of([first_order, second_order, returned(0, 2, 1_000_00)])
+  _ = late.offer(rival)
+  expect late.offer(credit) == [credit]
+  expect late.offer(reversal) == [reversal]
+}
+
+test "a note can't stand unless its evidence is here and bears it out" {
+  note = first_note(1, 1, [first_order])
+  var chain = chain_of([first_order])
+  expect chain.offer(first_note(1, 1, [second_order])) fails :unknown_evidence
+  expect chain.offer(Note { ..note, covers: [first_order, first_order] }) fails :unknown_evidence
+  expect chain.offer(Note { ..note, amount: 300_01 }) fails :wrong_amount
+  expect chain.offer(Note { ..note, purchases: 30_000_01 }) fails :wrong_amount
+  expect chain.offer(Note { ..note, covers: [], purchases: 0, amount: 0 }) fails :wrong_amount
+}

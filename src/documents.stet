@@ -31,3 +31,9 @@ pub data Note {
   purchases: Paise,  // The total of all its evidence.
   amount: Paise,
 }
+
+// Why a document isn't accepted. Devices that follow the rules never send such a one.
+pub table Refusal  | message: LogLine {
+  unknown_evidence | "it rests on a document that hasn't arrived"
+  wrong_amount     | "its amount doesn't follow from its evidence"
+}
