@@ -32,8 +32,41 @@ pub data Note {
   amount: Paise,
 }
 
+// Cancels a note that overlapped another. It names no issuer and no date, so every device that
+// notices the overlap writes the very same document, and offsets can't themselves be doubled.
+pub data Offset { note: Serial, amount: Paise }
+
+pub type Document = slip(Slip) | note(Note) | offset(Offset)
+pub type DocumentId = slip(Serial) | note(Serial) | offset(Serial)
+
+pub fn Document.id(self) -> DocumentId {
+  match self {
+    :slip(slip) => :slip(slip.serial)
+    :note(note) => :note(note.serial)
+    :offset(offset) => :offset(offset.note)
+  }
+}
+
+// What the document adds to the shop's purchases.
+pub fn Document.purchases(self) -> Paise {
+  match self {
+    :slip(slip) => slip.value()
+    :note(_) | :offset(_) => 0
+  }
+}
+
+// What the document adds to the shop's credit.
+pub fn Document.credit(self) -> Paise {
+  match self {
+    :slip(_) => 0
+    :note(note) => note.amount
+    :offset(offset) => offset.amount
+  }
+}
+
 // Why a document isn't accepted. Devices that follow the rules never send such a one.
 pub table Refusal  | message: LogLine {
+  reused_serial    | "a different document has its number"
   unknown_evidence | "it rests on a document that hasn't arrived"
   wrong_amount     | "its amount doesn't follow from its evidence"
 }

@@ -1,0 +1,112 @@
+// One device's copy of one shop's month.
+import time
+import ./chain { Chain }
+import ./documents { Document, DocumentId, Note, Offset, Refusal, Serial }
+import ./money { Paise }
+import ./scheme { Scheme }
+
+pub type Account {
+  pub readonly documents: Map<DocumentId, Document> = Map(),
+  pub readonly chain: Chain,
+  pub readonly fallen: List<Note> = [],  // The notes that don't stand, and aren't offset yet.
+}
+  claim every id, document in @documents { document.id() == id }
+  claim @documents.values().sum(document => document.purchases()) == @chain.purchases
+  claim @documents.values().sum(document => document.credit())
+    == @chain.notes.sum(note => note.amount) + @fallen.sum(note => note.amount)
+
+pub fn Account.new(scheme: Scheme) -> Account { Account { chain: Chain.new(scheme) } }
+
+// Orders less returns.
+pub fn Account.purchases(self) -> Paise {
+  claim result == @documents.values().sum(document => document.purchases())
+
+  @chain.purchases
+}
+
+// The total of every note and offset ever issued.
+pub fn Account.net_credit(self) -> Paise {
+  claim result == @documents.values().sum(document => document.credit())
+
+  @chain.credit() + @fallen.sum(note => note.amount)
+}
+
+// Every overlap is offset, and the net credit is exactly the rebate due.
+pub spec fn Account.is_settled(self) -> Bool {
+  @fallen.is_empty()
+    and @documents.values().sum(document => document.credit())
+      == @chain.scheme.rebate(@chain.purchases)
+}
+
+pub spec fn Account.keeps_all_of(self, earlier: Account) -> Bool {
+  every id, document in earlier.documents { @documents.get(id) == document }
+}
+
+// Takes in a document, and returns whether it's new. Those that it rests on have to come first.
+pub fn Account.add(edit self, document: Document) -> Bool {
+  claim @keeps_all_of(old self)
+  claim if succeeds { @documents.get(document.id()) == document }
+  claim if fails or not result { identical(self, old self) }
+
+  // A repeat is accepted, and changes nothing.
+  claim if (old @documents).get(document.id()) == document { succeeds and not result }
+
+  if @documents.get(document.id()) is some(known) {
+    if known != document { fail Refusal.reused_serial }
+    return false
+  }
+
+  match document {
+    :slip(slip) => @chain.add_slip(slip)
+    :note(note) => {
+      if note.follows is some(earlier) and not @documents.has(:note(earlier)) {
+        fail Refusal.unknown_evidence
+      }
+
+      @fallen.append(@chain.offer(note))
+    }
+    :offset(offset) => {
+      at = @fallen.find_where(note => note.serial == offset.note) else fail Refusal.unknown_evidence
+      if offset != offset_of(@fallen[at]) { fail Refusal.wrong_amount }
+      _ = @fallen.remove(at)
+    }
+  }
+
+  @documents[document.id()] = document
+  true
+}
+
+// Offsets every fallen note, corrects the credit if it's then wrong, and returns what it issued.
+// `serial` is for the correction, and has to be unused.
+pub fn Account.settle(edit self, serial: Serial, today: time.Date) -> List<Document> {
+  require not @documents.has(:note(serial))
+  claim @is_settled()
+  claim @keeps_all_of(old self)
+  claim @chain.purchases == old @chain.purchases
+
+  // There's nothing more to issue until another document comes.
+  claim if (old self).is_settled() { result.is_empty() and identical(self, old self) }
+
+  var issued = List<Document>()
+  while @fallen.pop() is some(note) {
+    invariant every id, document in @documents { document.id() == id }
+    invariant @keeps_all_of(old self) and not @documents.has(:note(serial))
+    invariant @documents.values().sum(document => document.purchases()) == @chain.purchases
+    invariant @documents.values().sum(document => document.credit())
+      == @chain.notes.sum(each => each.amount) + @fallen.sum(each => each.amount)
+
+    offset = Document.offset(offset_of(note))
+    if @documents.has(offset.id()) { panic("a note falls only once") }
+    @documents[offset.id()] = offset
+    issued.push(offset)
+  }
+
+  if @chain.correct(serial, today) is some(note) {
+    @documents[:note(serial)] = :note(note)
+    issued.push(:note(note))
+  }
+
+  issued
+}
+
+fn offset_of(note: Note) -> Offset { Offset { note: note.serial, amount: -note.amount } }

@@ -1,0 +1,90 @@
+import ./samples { day, order, returned, serial }
+
+fn account_of(documents: [Document]) -> Account {
+  var account = Account.new(Scheme.standard())
+  for document in documents { _ = account.add(document) }
+  account
+}
+
+fn Account.settle_on(edit self, device: Size) -> List<Paise> {
+  @settle(serial(device, @documents.size), day(1)).map(document => document.credit())
+}
+
+fn Account.merge(edit self, other: Account) {
+  for _, document in other.documents { _ = @add(document) }
+}
+
+test "two devices that correct the same error make one effective correction" {
+  var first = account_of([:slip(order(0, 1, 15_000_00)), :slip(order(1, 1, 15_000_00))])
+  var second = copy first
+  expect first.settle_on(0) == [300_00]
+  expect second.settle_on(1) == [300_00]
+
+  // Both notice the overlap too, and their offsets turn out to be one document.
+  first.merge(second)
+  second.merge(first)
+  expect first.net_credit() == 600_00
+  expect first.settle_on(0) == [-300_00]
+  expect second.settle_on(1) == [-300_00]
+  first.merge(second)
+  expect first.documents == second.documents
+  expect first.net_credit() == 300_00
+  expect first.settle_on(0).is_empty()
+}
+
+test "two devices that reverse the same credit make one effective reversal" {
+  var first = account_of([:slip(order(0, 1, 25_000_00))])
+  _ = first.settle_on(0)
+  _ = first.add(:slip(returned(1, 1, 1)))
+  var second = copy first
+  expect first.settle_on(0) == [-250_00]
+  expect second.settle_on(1) == [-250_00]
+
+  first.merge(second)
+  expect first.settle_on(0) == [250_00]
+  expect first.net_credit() == 0
+}
+
+test "notes on different evidence are replaced by what the merged purchases earn" {
+  var first = account_of([:slip(order(0, 1, 30_000_00))])
+  var second = account_of([:slip(order(1, 1, 40_000_00))])
+  expect first.settle_on(0) == [300_00]
+  expect second.settle_on(1) == [400_00]
+
+  first.merge(second)
+  expect first.settle_on(0) == [-400_00, 1_100_00]
+  expect first.purchases() == 70_000_00 and first.net_credit() == 1_400_00
+}
+
+test "a repeated slip counts once, and its number can't be used for another" {
+  var account = account_of([:slip(order(0, 1, 500))])
+  expect not account.add(:slip(order(0, 1, 500)))
+  expect account.add(:slip(order(0, 1, 501))) fails :reused_serial
+  expect account.purchases() == 500
+}
+
+test "a note can't come before the one that it follows" {
+  var issuer = account_of([:slip(order(0, 1, 30_000_00))])
+  _ = issuer.settle_on(0)
+  _ = issuer.add(:slip(order(0, 2, 100_00)))
+  _ = issuer.settle_on(0)
+  [first_slip, _, second_slip, second_note] = issuer.documents.values() else panic("four were made")
+
+  var account = account_of([first_slip, second_slip])
+  expect account.add(second_note) fails :unknown_evidence
+}
+
+test "an offset has to cancel exactly a note that has fallen" {
+  var account = account_of([:slip(order(0, 1, 30_000_00))])
+  var rival = copy account
+  _ = account.settle_on(0)
+  _ = rival.settle_on(1)
+  account.merge(rival)
+  expect account.add(:offset(Offset {
+    note: serial(0, 1),
+    amount: -300_00,
+  })) fails :unknown_evidence
+
+  expect account.add(:offset(Offset { note: serial(1, 1), amount: -300_01 })) fails :wrong_amount
+  expect account.add(:offset(Offset { note: serial(1, 1), amount: -300_00 }))
+}
