@@ -26,7 +26,7 @@ pub data Posting {
   refusal: Refusal? = none,  // Why a record was refused. Those after it weren't tried.
 }
 
-pub fn Books.new(device: DeviceId, scheme: Scheme) -> Books { Books { device, scheme } }
+pub fn Books.new(device: DeviceId, take scheme: Scheme) -> Books { Books { device, scheme } }
 
 // Takes in the records, and then settles the accounts that they changed. Settling waits until the
 // end, since a slip is often followed by the note that covers it.

@@ -1,0 +1,88 @@
+// The rules that a salesperson's device follows to save, share and recover its records.
+//
+// Each device appends every record that it learns of to a journal, and asks its peers for the part
+// of theirs that it hasn't read. Any request or batch may be lost, late or repeated.
+import time
+import ./books { AccountId, Books, Record }
+import ./documents { DeviceId, Slip }
+import ./scheme { Scheme }
+
+// Asks a peer for its journal from `start` on.
+pub data Request { start: Size }
+pub data Batch { start: Size, records: List<Record> }
+
+// What survives a crash.
+pub data Disk {
+  journal: List<Record> = [],
+  cursors: Map<DeviceId, Size> = Map(),  // How much of each peer's journal is in this one.
+}
+
+pub type Device {
+  pub readonly books: Books,
+  pub readonly disk: Disk = Disk {},
+  pub readonly unsaved: List<Record> = [],
+  cursors: Map<DeviceId, Size> = Map(),  // Like the disk's, but counting `unsaved` too.
+}
+  // A note is issued once it's saved. Nothing alters or removes it after that, not even a crash.
+  claim every method { (old @disk.journal).is_prefix_of(@disk.journal) }
+
+pub fn Device.new(id: DeviceId, scheme: Scheme) -> Device {
+  Device { books: Books.new(id, scheme) }
+}
+
+// Enters one of this device's own slips. It's safe to enter it again if it may not have been saved.
+pub fn Device.enter(edit self, account: AccountId, slip: Slip, today: time.Date) {
+  require slip.serial.device == @books.device
+
+  @post([Record { account, document: :slip(slip) }], today)
+}
+
+pub fn Device.request(self, peer: DeviceId) -> Request { Request { start: @cursor(peer) } }
+
+pub fn Device.answer(self, request: Request) -> Batch {
+  require request.start <= @disk.journal.size
+
+  // Only what's saved is shared. Otherwise a crash could make the device forget a note that a peer
+  // has, and give its number to a different one.
+  claim result.start == request.start and result.records == @disk.journal[request.start..]
+
+  Batch { start: request.start, records: copy @disk.journal[request.start..] }
+}
+
+pub fn Device.receive(edit self, peer: DeviceId, batch: Batch, today: time.Date) {
+  // This answers a request from before a crash, and rests on records that the crash lost.
+  if batch.start > @cursor(peer) { return }
+
+  @post(batch.records, today)
+  @cursors[peer] = max(@cursor(peer), batch.start + batch.records.size)
+}
+
+// The cursors are written last, so that they never count a record that a crash could lose.
+pub fn Device.save(edit self) {
+  claim @disk.journal == old @disk.journal + old @unsaved and @unsaved.is_empty()
+
+  @disk.journal.append(replace(edit @unsaved, []))
+  @disk.cursors = @cursors
+}
+
+// Loses power during a save, with only `written` of the unsaved records on the disk, and restarts
+// from the disk alone. If the save cut a correction short, the restart finishes it.
+pub fn Device.crash(edit self, written: Size, today: time.Date) {
+  require written <= @unsaved.size
+
+  @disk.journal.extend(@unsaved[..written])
+  @books = Books.new(@books.device, @books.scheme)
+  @cursors = @disk.cursors
+
+  var replayed = @books.post(@disk.journal, today)
+  if replayed.refusal is not none { panic("the journal holds only records that were accepted") }
+  @unsaved = replayed.added.split_off(@disk.journal.size)
+}
+
+fn Device.cursor(self, peer: DeviceId) -> Size { @cursors.get(peer) else 0 }
+
+fn Device.post(edit self, records: [Record], today: time.Date) {
+  posting = @books.post(records, today)
+  @unsaved.extend(posting.added)
+  if posting.refusal is some(refusal) { fail refusal }
+}
