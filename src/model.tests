@@ -1,0 +1,50 @@
+// The spec's rules, written the slow and obvious way, from the documents alone.
+import ./books { AccountId, Record }
+import ./documents { Note, Slip }
+
+// The standard scheme.
+pub fn rebate_due(purchases: Int) -> Int {
+  if purchases >= 1_00_000_00 { return purchases * 35 / 1000 }
+  if purchases >= 50_000_00 { return purchases / 50 }
+  if purchases >= 25_000_00 { return purchases / 100 }
+  0
+}
+
+// Expects a journal to hold each of these slips once and no others, and to settle them exactly.
+pub fn expect_reconciled(journal: [Record], slips: [(AccountId, Slip)]) {
+  var accounts = Set.of(slips.map(((account, _)) => account))
+  for record in journal { _ = accounts.add(record.account) }
+
+  for account in accounts {
+    var held = List<Slip>(), notes = List<Note>(), credit = 0
+    for record in journal.filter(record => record.account == account) {
+      match record.document {
+        :slip(slip) => held.push(slip)
+        :note(note) => {
+          notes.push(note)
+          credit += note.amount
+        }
+        :offset(offset) => {
+          expect notes.count(note => note.serial == offset.note and note.amount == -offset.amount)
+            == 1
+          notes.retain(note => note.serial != offset.note)
+          credit += offset.amount
+        }
+      }
+    }
+
+    made = slips.filter_map(((owner, slip)) => if owner == account { slip } else { none })
+    expect held.sorted_by(slip => slip.serial) == made.sorted_by(slip => slip.serial)
+    purchases = made.sum(slip => if slip.kind is :order { slip.price } else { -slip.price })
+    expect credit == rebate_due(purchases)
+
+    // Of the notes that are left, no two correct the same credit or rest on the same slip.
+    for note in notes {
+      expect notes.count(other => other.follows == note.follows) == 1
+    }
+
+    for slip in held {
+      expect notes.sum(note => note.covers.count(each => each == slip)) <= 1
+    }
+  }
+}
