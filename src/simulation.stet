@@ -1,0 +1,200 @@
+// Runs the devices through days of trade and faults, and then lets them reconcile.
+import random
+import time
+import ./device { Device }
+import ./documents { DeviceId }
+import ./network { Faults, Message, Network, Percent, Traffic, happens }
+import ./scheme { Scheme }
+import ./trade { Count, Trade, Visit }
+
+pub data Plan {
+  seed: Int,
+  devices: Count,
+  shops: Count,
+  scheme: Scheme,
+  start: time.Date,
+  closing: time.Date,          // The day after the last day of trade, when the devices reconcile.
+  faults: Faults = Faults {},  // Its `repeats` is also the chance that a slip is entered twice.
+  offline: Percent = 0,        // The share of days that a device spends out of touch.
+  crashes: Percent = 0,        // The chance that a device is due to crash on a given day.
+}
+
+pub data Mishaps { offline_days: Int = 0, crashes: Int = 0, slips_entered_again: Int = 0 }
+
+pub data Outcome {
+  devices: List<Device>,
+  visits: List<Visit>,  // What was really ordered and returned.
+  traffic: Traffic,
+  mishaps: Mishaps,
+}
+
+const rounds_per_day = 3
+const max_spell_days = 5
+
+// A device and its circumstances.
+type Node {
+  device: Device,
+  is_offline: Bool = false,
+  spell_days: Int = 0,  // How many more days it stays online or offline.
+  // It crashes in its first save from this stage of the day on.
+  crash_stage: Int? = none,
+}
+
+type World {
+  plan: Plan,
+  rng: random.Rng,
+  nodes: List<Node>,
+  network: Network,
+  today: time.Date,
+  stage: Int = 0,  // This is 0 during the day's visits, and then counts its rounds.
+  mishaps: Mishaps = Mishaps {},
+}
+
+pub fn run(plan: Plan) -> Outcome {
+  // Trade has its own generator, so that a seed gives the same trade whatever the faults are.
+  var trade = Trade.new(plan.devices, plan.shops, random.stream(plan.seed, 0))
+  var world = World {
+    plan,
+    rng: random.stream(plan.seed, 1),
+    nodes: List.filled_by(plan.devices, id => Node { device: Device.new(id, plan.scheme) }),
+    network: Network.new(plan.faults, random.stream(plan.seed, 2)),
+    today: plan.start,
+  }
+
+  var visits = List<Visit>()
+  while world.today < plan.closing {
+    todays = trade.visits(world.today)
+    world.run_day(todays)
+    visits.append(todays)
+  }
+
+  world.reconcile()
+
+  var devices = List<Device>()
+  for node in take world.nodes { devices.push(node.device) }
+  Outcome { devices, visits, traffic: world.network.traffic, mishaps: world.mishaps }
+}
+
+fn World.run_day(edit self, visits: [Visit]) {
+  @choose_faults()
+
+  @stage = 0
+  for visit in visits {
+    @enter(visit)
+    if happens(edit @rng, @plan.faults.repeats) {
+      @mishaps.slips_entered_again += 1
+      @enter(visit)
+    }
+  }
+
+  for round in 1..=rounds_per_day {
+    @stage = round
+    @gossip()
+  }
+
+  @today = @today.plus_days(1) else panic("the closing date is later")
+}
+
+fn World.choose_faults(edit self) {
+  for edit node in @nodes {
+    if node.spell_days == 0 {
+      node.is_offline = happens(edit @rng, @plan.offline)
+      node.spell_days = @rng.between(1, max_spell_days)
+    }
+
+    node.spell_days -= 1
+    if node.is_offline { @mishaps.offline_days += 1 }
+
+    is_due = happens(edit @rng, @plan.crashes)
+    node.crash_stage = if is_due { @rng.between(0, rounds_per_day) } else { none }
+  }
+}
+
+// After a crash the salesperson can't tell whether the slip was saved, and so enters it again.
+fn World.enter(edit self, visit: Visit) {
+  id = visit.slip.serial.device
+  loop {
+    @nodes[id].device.enter(visit.account, visit.slip, @today)
+    if @save(id) is :saved { return }
+    @mishaps.slips_entered_again += 1
+  }
+}
+
+type SaveResult = saved | crashed
+
+fn World.save(edit self, id: DeviceId) -> SaveResult {
+  edit node = @nodes[id]
+  unsaved = node.device.unsaved.size
+  crashes = unsaved > 0 and node.crash_stage is some(stage) and stage <= @stage
+  if crashes {
+    node.crash_stage = none
+    node.device.crash(@rng.between(0, unsaved), @today)
+    @mishaps.crashes += 1
+  }
+
+  node.device.save()
+  if crashes { :crashed } else { :saved }
+}
+
+// One round, in which each device that's online asks one other for news.
+fn World.gossip(edit self) {
+  count = @nodes.size
+  for id in 0..count {
+    if count > 1 and not @nodes[id].is_offline {
+      @ask(id, (id + @rng.between(1, count - 1)) % count)
+    }
+  }
+
+  @end_round()
+}
+
+// The faults stop, though late messages still come, and everyone asks everyone until nothing is
+// new. Nothing here limits the rounds. It ends because the devices run out of things to correct.
+fn World.reconcile(edit self) {
+  @network.faults = Faults {}
+  for edit node in @nodes {
+    node.is_offline = false
+    node.crash_stage = none
+  }
+
+  loop {
+    before = @records_saved()
+    for id in 0..@nodes.size {
+      for peer in 0..@nodes.size {
+        if peer != id { @ask(id, peer) }
+      }
+    }
+
+    @end_round()
+    if @records_saved() == before and @network.is_empty() { return }
+  }
+}
+
+fn World.records_saved(self) -> Int { @nodes.sum(node => node.device.disk.journal.size) }
+
+fn World.ask(edit self, id: DeviceId, peer: DeviceId) {
+  @network.send(Message { from: id, to: peer, body: :request(@nodes[id].device.request(peer)) })
+  @deliver()
+}
+
+fn World.end_round(edit self) {
+  @deliver()
+  @network.next_round()
+}
+
+fn World.deliver(edit self) {
+  while @network.next_due() is some(message) {
+    if @nodes[message.to].is_offline { continue }
+
+    match message.body {
+      :request(request) => {
+        batch = @nodes[message.to].device.answer(request)
+        @network.send(Message { from: message.to, to: message.from, body: :batch(batch) })
+      }
+      :batch(batch) => {
+        @nodes[message.to].device.receive(message.from, batch, @today)
+        _ = @save(message.to)
+      }
+    }
+  }
+}

@@ -1,0 +1,64 @@
+import ./model { expect_reconciled }
+import ./samples { day }
+
+type Few = Int where 1 <= it <= 5
+
+fn calm(seed: Int, devices: Count) -> Plan {
+  Plan {
+    seed,
+    devices,
+    shops: 2,
+    scheme: Scheme.standard(),
+    start: day(10),
+    closing: time.Date { year: 2026, month: 5, day: 15 },
+  }
+}
+
+fn expect_exact(outcome: Outcome) {
+  journal = outcome.devices[0].disk.journal
+  expect_reconciled(journal, outcome.visits.map(visit => (visit.account, visit.slip)))
+  for device in outcome.devices {
+    expect device.disk.journal.size == journal.size
+    expect Set.of(device.disk.journal) == Set.of(journal)
+    expect device.unsaved.is_empty()
+
+    // What a statement is made from is just what's on the disk.
+    expect device.books.accounts.values().sum(account => account.documents.size) == journal.size
+    for record in journal {
+      account = device.books.accounts.get(record.account) else panic("the account is missing")
+      expect account.documents.get(record.document.id()) == record.document
+    }
+  }
+}
+
+test "under any faults, every device ends with the exact rebate on the real trade" (
+  seed: Int,
+  devices: Few,
+  faults: Faults,
+  offline: Percent,
+  crashes: Percent,
+) {
+  expect_exact(run(Plan { ..calm(seed, devices), faults, offline, crashes }))
+}
+
+test "a rough month has every kind of fault and document, and the same trade as a calm one" {
+  faults = Faults { loss: 30, delays: 30, repeats: 30 }
+  outcome = run(Plan { ..calm(1, 4), faults, offline: 40, crashes: 50 })
+  expect_exact(outcome)
+  expect outcome.visits == run(calm(1, 4)).visits
+
+  Mishaps { offline_days, crashes, slips_entered_again } = outcome.mishaps
+  Traffic { lost, delayed, repeated, .. } = outcome.traffic
+  expect [offline_days, crashes, slips_entered_again, lost, delayed, repeated].all(
+    count => count > 0
+  )
+
+  journal = outcome.devices[0].disk.journal
+  expect journal.any(record => record.document is :offset(_))
+  expect journal.any(record => record.document is :note(note) and note.amount < 0)
+}
+
+test "a device that works alone never has to offset a note, even if it keeps crashing" (seed: Int) {
+  outcome = run(Plan { ..calm(seed, 1), crashes: 100 })
+  expect outcome.devices[0].disk.journal.all(record => record.document is not :offset(_))
+}
