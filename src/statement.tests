@@ -1,0 +1,39 @@
+import ./documents { Slip }
+import ./samples { april, day, order, returned, serial }
+import ./scheme { Scheme }
+
+fn Account.merge(edit self, other: Account) {
+  for _, document in other.documents { _ = @add(document) }
+}
+
+test "both devices list every document in the same order, with its evidence" {
+  var first = Account.new(Scheme.standard()), second = Account.new(Scheme.standard())
+  _ = first.add(:slip(order(0, 1, 60_000_00)))
+  _ = first.settle(serial(0, 1), day(1))
+  _ = second.add(:slip(order(1, 1, 50_000_50)))
+  _ = second.settle(serial(1, 1), day(1))
+
+  first.merge(second)
+  _ = first.settle(serial(0, 2), day(2))
+  _ = first.add(:slip(Slip { ..returned(0, 2, 20_000_00), date: day(3) }))
+  _ = first.settle(serial(0, 3), day(3))
+  second.merge(first)
+
+  expect statement(april(0), each(first, second)) == """
+    Shop 1, 2026-04, in rupees
+    Date        Document            Purchases     Credit  Evidence
+    2026-04-01  Order D1-S1         60,000.00
+    2026-04-01  Order D2-S1         50,000.50
+    2026-04-01  Credit note D1-N1               1,200.00  D1-S1 = 60,000.00
+    2026-04-01  Credit note D2-N1               1,000.01  D2-S1 = 50,000.50
+                  offset of D2-N1              -1,000.01
+    2026-04-02  Credit note D1-N2               2,650.01  D1-N1 + D2-S1 = 1,10,000.50
+    2026-04-03  Return D1-S2       -20,000.00
+    2026-04-03  Reversal D1-N3                 -2,050.00  D1-N2 + D1-S2 = 90,000.50
+                Net                 90,000.50   1,800.01
+                Due at 2%                       1,800.01
+
+    """
+}
+
+expect percent(0) == "0%" and percent(350) == "3.5%" and percent(10_000) == "100%"
