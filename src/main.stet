@@ -47,6 +47,7 @@ fn summary(outcome: Outcome) -> Text {
     Slips: {outcome.visits.size} taken, {mishaps.slips_entered_again} entered again
     Messages: {traffic.sent} sent, {traffic.lost} lost, {traffic.delayed} late, {traffic.repeated} repeated
     Devices: {mishaps.offline_days.with_noun("day", "days")} offline, {mishaps.crashes.with_noun("crash", "crashes")}
+    Every device holds these same documents, and the purchases match the shops' real trade.
 
     """
 }
@@ -64,6 +65,8 @@ fn main() -> u8 {
   outcome = simulation.run(plan) catch refusal {
     return io.report(1, "rebates: a device refused a document, since {refusal.message}")
   }
+
+  if outcome.discrepancy() is some(found) { return io.report(1, "rebates: {found.message}") }
 
   print_report(outcome) catch e {
     return io.report(3, "rebates: the output is incomplete: {e}")

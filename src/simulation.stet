@@ -1,8 +1,10 @@
 // Runs the devices through days of trade and faults, and then lets them reconcile.
 import random
 import time
+import ./books { AccountId }
 import ./device { Device }
 import ./documents { DeviceId }
+import ./money { Paise }
 import ./network { Faults, Message, Network, Percent, Traffic, happens }
 import ./scheme { Scheme }
 import ./trade { Count, Trade, Visit }
@@ -26,6 +28,28 @@ pub data Outcome {
   visits: List<Visit>,  // What was really ordered and returned.
   traffic: Traffic,
   mishaps: Mishaps,
+}
+
+pub table Discrepancy | message: LogLine {
+  devices_differ      | "the devices hold different documents"
+  wrong_purchases     | "the purchases aren't what the shops really bought"
+}
+
+// Checks what no one device can: that they all agree, with each other and with the real trade.
+pub fn Outcome.discrepancy(self) -> Discrepancy? {
+  accounts = @devices[0].books.accounts
+  for device in @devices {
+    if device.books.accounts.size != accounts.size { return :devices_differ }
+    for id, account in device.books.accounts {
+      agreed = accounts.get(id) else return :devices_differ
+      if account.documents != agreed.documents { return :devices_differ }
+    }
+  }
+
+  var bought = Map<AccountId, Paise>()
+  for visit in @visits { bought.get_or_insert(visit.account, 0) += visit.slip.value() }
+  recorded = Map.of_pairs(accounts.map((id, account) => (id, account.purchases())))
+  if recorded != bought { :wrong_purchases } else { none }
 }
 
 const rounds_per_day = 3

@@ -1,5 +1,5 @@
 import ./model { expect_reconciled }
-import ./samples { day }
+import ./samples { day, order }
 
 type Few = Int where 1 <= it <= 5
 
@@ -15,6 +15,8 @@ fn calm(seed: Int, devices: Count) -> Plan {
 }
 
 fn expect_exact(outcome: Outcome) {
+  expect outcome.discrepancy() is none
+
   journal = outcome.devices[0].disk.journal
   expect_reconciled(journal, outcome.visits.map(visit => (visit.account, visit.slip)))
   for device in outcome.devices {
@@ -61,4 +63,14 @@ test "a rough month has every kind of fault and document, and the same trade as 
 test "a device that works alone never has to offset a note, even if it keeps crashing" (seed: Int) {
   outcome = run(Plan { ..calm(seed, 1), crashes: 100 })
   expect outcome.devices[0].disk.journal.all(record => record.document is not :offset(_))
+}
+
+test "the closing check notices a device that's ahead, and a slip that no device has" {
+  var outcome = run(calm(1, 2))
+  extra = Visit { account: outcome.visits[0].account, slip: order(0, 9_999, 1) }
+  outcome.visits.push(extra)
+  expect outcome.discrepancy() == :wrong_purchases
+
+  outcome.devices[0].enter(extra.account, extra.slip, day(30))
+  expect outcome.discrepancy() == :devices_differ
 }
