@@ -2,7 +2,7 @@ import cli
 import io
 import time
 import ./network { Faults, Percent }
-import ./scheme { Scheme }
+import ./scheme { Scheme, Slab }
 import ./simulation { Outcome, Plan }
 import ./statement { statement }
 import ./trade { Count }
@@ -15,6 +15,7 @@ data Options {
   shops: Count = 3,  // how many shops they share
   start: time.Date = time.Date { year: 2026, month: 4, day: 1 },  // the first day of trade
   days: Count = 30,  // how many days of trade
+  slabs: List<Slab>,  // a threshold and its rate, in place of 25000:1, 50000:2 and 100000:3.5
   offline: Percent = 30,  // percent of days that a device is offline
   crashes: Percent = 10,  // percent of days that a device crashes, if it has anything to save
   repeats: Percent = 15,  // percent of slips and messages that come twice
@@ -22,7 +23,14 @@ data Options {
   delays: Percent = 20,  // percent of messages that are late, by up to four days
 }
 
-Options is cli.Cli
+Options is cli.Cli { slabs as "--slab RUPEES:PERCENT" }
+
+fn scheme_from(slabs: [Slab]) -> Scheme {
+  if slabs.is_empty() { return Scheme.standard() }
+
+  Scheme.of(slabs.sorted_by(slab => slab.from))
+    else fail cli.invalid("rebates", "each --slab needs its own threshold, and the rates must rise")
+}
 
 fn plan_from(options: Options) -> Plan {
   closing = options.start.plus_days(options.days)
@@ -31,7 +39,7 @@ fn plan_from(options: Options) -> Plan {
     seed: options.seed,
     devices: options.devices,
     shops: options.shops,
-    scheme: Scheme.standard(),
+    scheme: scheme_from(options.slabs),
     start: options.start,
     closing,
     faults: Faults { loss: options.loss, delays: options.delays, repeats: options.repeats },

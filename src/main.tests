@@ -47,6 +47,14 @@ test "the printed rows add up to the rebate due, which no fault changes" (seed: 
   })
 }
 
+test "slabs replace the standard scheme, and can come in any order" with scenarios {
+  with_tool(() => {
+    totals = add_up(run_command("--slab 50000:10 --slab 0:0.25").stdout)
+    expect totals.map(((_, purchases, credit)) => (purchases, credit))
+      == [(43_151_89, 107_87), (57_248_57, 5_724_85), (78_398_79, 7_839_87)]
+  })
+}
+
 test "a seed repeats its run" with scenarios {
   with_tool(() => {
     expect run_command("--seed 7") == run_command("--seed 7")
@@ -60,6 +68,9 @@ test "an option that's out of range is refused" with scenarios {
     "--shops 0",
     "--days 0",
     "--loss 101",
+    "--slab 100",
+    "--slab 100:2 --slab 200:1",
+    "--slab 100:1 --slab 100:2",
     "--offline -1",
     "--start 2026-02-30",
     "--start 9999-12-31",

@@ -8,6 +8,27 @@ pub type Threshold = Paise where it >= 0
 // Once the month's purchases reach `from`, all of them earn `rate`.
 pub data Slab { from: Threshold, rate: Rate }
 
+type Hundredths = Decimal(2)
+
+pub fn percent(rate: Rate) -> Text { Hundredths.units(rate).text().without_trailing_zeros() }
+
+// A slab is written as RUPEES:PERCENT.
+pub Slab is Shown {
+  fn text(self) -> Text { "{Hundredths.units(@from)}:{percent(@rate)}" }
+}
+
+pub Slab is FromText {
+  misfit = "must be RUPEES:PERCENT with at most two decimals each, as in 25000:1.5"
+
+  fn read(text: Str) -> Slab? {
+    (from, some(rate)) = text.cut(':') else return none
+    Slab {
+      from: try Threshold.of((try Hundredths.read(from)).units),
+      rate: try Rate.of((try Hundredths.read(rate)).units),
+    }
+  }
+}
+
 pub type Scheme { pub readonly slabs: List<Slab> }
   claim rises(@slabs)
 

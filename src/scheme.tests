@@ -28,3 +28,13 @@ test "thresholds and rates both have to rise" {
   )
   expect Scheme.of([Slab { from: 100, rate: 5 }, second]) is none
 }
+
+expect percent(0) == "0" and percent(350) == "3.5" and percent(10_000) == "100"
+expect Slab.read("25000.50:1.25") == Slab { from: 25_000_50, rate: 125 }
+
+test "a slab reads back as it's written" (slab: Slab) { expect Slab.read("{slab}") == slab }
+
+test "a slab is never rounded or guessed at" {
+  text = each("", "5", "5:", ":1", "-1:1", "5:-1", "5:100.01", "5:1.234", "5.001:1", "5:1:1")
+  expect Slab.read(text) is none
+}

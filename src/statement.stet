@@ -5,7 +5,7 @@ import ./account { Account }
 import ./books { AccountId }
 import ./documents { Note, Serial, Slip }
 import ./money { rupees }
-import ./scheme { Rate }
+import ./scheme { percent }
 
 pub fn statement(id: AccountId, account: Account) -> Text {
   var rows: List<List<Text>> = [["Date", "Document", "Purchases", "Credit", "Evidence"]]
@@ -14,7 +14,7 @@ pub fn statement(id: AccountId, account: Account) -> Text {
   purchases = account.purchases()
   scheme = account.chain.scheme
   rows.push(["", "Net", rupees(purchases), rupees(account.net_credit())])
-  rows.push(["", "Due at {percent(scheme.rate(purchases))}", "", rupees(scheme.rebate(purchases))])
+  rows.push(["", "Due at {percent(scheme.rate(purchases))}%", "", rupees(scheme.rebate(purchases))])
 
   lines = unicode.format_table(rows, [:left, :left, :right, :right])
   "Shop {id.shop + 1}, {id.month}, in rupees\n{lines}"
@@ -70,7 +70,3 @@ fn note_row(note: Note, depth: Int) -> Row {
 
 fn slip_name(serial: Serial) -> Text { "D{serial.device + 1}-S{serial.number}" }
 fn note_name(serial: Serial) -> Text { "D{serial.device + 1}-N{serial.number}" }
-
-type Percentage = Decimal(2)
-
-fn percent(rate: Rate) -> Text { "{Percentage.units(rate).text().without_trailing_zeros()}%" }

@@ -35,5 +35,3 @@ test "both devices list every document in the same order, with its evidence" {
 
     """
 }
-
-expect percent(0) == "0%" and percent(350) == "3.5%" and percent(10_000) == "100%"
