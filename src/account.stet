@@ -1,7 +1,7 @@
 // One device's copy of one shop's month.
 import time
-import ./chain { Chain }
-import ./documents { Document, DocumentId, Note, Offset, Refusal, Serial }
+import ./chain { Chain, times_covered }
+import ./documents { Document, DocumentId, Note, Offset, Refusal, Serial, Slip }
 import ./money { Paise }
 import ./scheme { Scheme }
 
@@ -14,6 +14,16 @@ pub type Account {
   claim @documents.values().sum(document => document.purchases()) == @chain.purchases
   claim @documents.values().sum(document => document.credit())
     == @chain.notes.sum(note => note.amount) + @fallen.sum(note => note.amount)
+  claim every note in @chain.notes { @documents.get(:note(note.serial)) == :note(note) }
+  claim every _, document in @documents {
+    if document is :note(note) and not @documents.has(:offset(note.serial)) {
+      @chain.notes.has(note) or @fallen.has(note)
+    }
+  }
+  // Each slip is counted once, by a standing note or among those that are still to be covered.
+  claim every slip: Slip {
+    @chain.times_held(slip) == if @documents.get(:slip(slip.serial)) == :slip(slip) { 1 } else { 0 }
+  }
 
 pub fn Account.new(scheme: Scheme) -> Account { Account { chain: Chain.new(scheme) } }
 
@@ -88,16 +98,10 @@ pub fn Account.settle(edit self, serial: Serial, today: time.Date) -> List<Docum
   claim if (old self).is_settled() { result.is_empty() and identical(self, old self) }
 
   var issued = List<Document>()
-  while @fallen.pop() is some(note) {
-    invariant every id, document in @documents { document.id() == id }
+  while @offset_next() is some(offset) {
     invariant @keeps_all_of(old self) and not @documents.has(:note(serial))
-    invariant @documents.values().sum(document => document.purchases()) == @chain.purchases
-    invariant @documents.values().sum(document => document.credit())
-      == @chain.notes.sum(each => each.amount) + @fallen.sum(each => each.amount)
+    invariant identical(@chain, old @chain)
 
-    offset = Document.offset(offset_of(note))
-    if @documents.has(offset.id()) { panic("a note falls only once") }
-    @documents[offset.id()] = offset
     issued.push(offset)
   }
 
@@ -109,4 +113,45 @@ pub fn Account.settle(edit self, serial: Serial, today: time.Date) -> List<Docum
   issued
 }
 
+fn Account.offset_next(edit self) -> Document? {
+  note = try @fallen.pop()
+  offset = Document.offset(offset_of(note))
+  if @documents.has(offset.id()) { panic("a note falls only once") }
+  @documents[offset.id()] = offset
+  offset
+}
+
 fn offset_of(note: Note) -> Offset { Offset { note: note.serial, amount: -note.amount } }
+
+// The note was issued, and hasn't been offset.
+pub spec fn Account.is_effective(self, note: Note) -> Bool {
+  @documents.get(:note(note.serial)) == :note(note) and not @documents.has(:offset(note.serial))
+}
+
+pub proof fn one_error_gets_one_correction(
+  account: Account,
+  first: Note,
+  second: Note,
+  slip: Slip,
+) {
+  require account.is_settled()
+  require account.is_effective(first), account.is_effective(second), first != second
+
+  claim first.follows != second.follows
+  claim not (first.covers.has(slip) and second.covers.has(slip))
+
+  prove account.chain.times_held(slip) <= 1
+
+  covered_twice(account.chain.notes, first, second, slip)
+}
+
+proof fn covered_twice(notes: [Note], first: Note, second: Note, slip: Slip) {
+  require notes.has(first), notes.has(second), first != second
+
+  claim times_covered(notes, slip) >= first.covers.count_of(slip) + second.covers.count_of(slip)
+
+  if notes.find(first) is some(at) {
+    sum_without(notes, at, note => note.covers.count_of(slip))
+    prove notes.without(at).has(second)
+  }
+}

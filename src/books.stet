@@ -26,13 +26,41 @@ pub data Posting {
   refusal: Refusal? = none,  // Why a record was refused. Those after it weren't tried.
 }
 
+spec fn holds(accounts: Map<AccountId, Account>, record: Record) -> Bool {
+  accounts.get(record.account) is some(account)
+    and account.documents.get(record.document.id()) == record.document
+}
+
+spec fn keeps_all(accounts: Map<AccountId, Account>, earlier: Map<AccountId, Account>) -> Bool {
+  every id, was in earlier {
+    accounts.get(id) is some(account) and account.keeps_all_of(was)
+  }
+}
+
 pub fn Books.new(device: DeviceId, take scheme: Scheme) -> Books { Books { device, scheme } }
 
 // Takes in the records, and then settles the accounts that they changed. Settling waits until the
 // end, since a slip is often followed by the note that covers it.
 pub fn Books.post(edit self, records: [Record], today: time.Date) -> Posting {
+  claim keeps_all(@accounts, old @accounts)
+  claim if result.refusal is none {
+    every record in records { holds(@accounts, record) }
+  }
+
+  // Records that the device already has cause nothing, so corrections stop when news does.
+  claim if every record in records { holds(old @accounts, record) } {
+    result.added.is_empty() and result.refusal is none
+  }
+
   var posting = Posting {}, changed = Set<AccountId>()
-  for record in records {
+  for at, record in records {
+    invariant keeps_all(@accounts, old @accounts)
+    invariant every done in records[..at] { holds(@accounts, done) }
+    invariant posting.refusal is none
+    invariant if every each in records { holds(old @accounts, each) } {
+      posting.added.is_empty() and changed.is_empty()
+    }
+
     invariant every id, account in @accounts { changed.has(id) or account.is_settled() }
 
     edit account = @accounts.get_or_insert_by(record.account, () => Account.new(@scheme))
@@ -52,7 +80,9 @@ pub fn Books.post(edit self, records: [Record], today: time.Date) -> Posting {
     }
   }
 
+  spec before_settling = @accounts
   for id in changed {
+    invariant keeps_all(@accounts, before_settling)
     invariant every other, account in @accounts { _rest.has(other) or account.is_settled() }
 
     edit account = @accounts.get(id) else panic("a changed account exists")

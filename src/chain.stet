@@ -19,6 +19,9 @@ pub type Chain {
   claim every at, note in @notes {
     note.follows == serial_before(@notes, at) and not note.covers.is_empty()
   }
+  claim every later in 0..@notes.size {
+    every earlier in 0..later { @notes[earlier].serial != @notes[later].serial }
+  }
   // Up to any note, the chain adds up to its slips and to the rebate that's due on them.
   claim every size in 0..=@notes.size {
     covered_value(@notes[..size]) == purchases_before(@notes, size)
@@ -27,6 +30,14 @@ pub type Chain {
 
 spec fn covered_value(notes: [Note]) -> Int {
   notes.sum(note => note.covers.sum(slip => slip.value()))
+}
+
+pub spec fn times_covered(notes: [Note], slip: Slip) -> Int {
+  notes.sum(note => note.covers.count_of(slip))
+}
+
+pub spec fn Chain.times_held(self, slip: Slip) -> Int {
+  times_covered(@notes, slip) + @uncovered.count_of(slip)
 }
 
 fn serial_before(notes: [Note], at: Size) -> Serial? {
@@ -53,6 +64,8 @@ pub fn Chain.add_slip(edit self, slip: Slip) {
 
 // Adds the note that brings the credit to what's due and returns it, unless the credit is right.
 pub fn Chain.correct(edit self, serial: Serial, today: time.Date) -> Note? {
+  proved require every note in @notes { note.serial != serial }
+  claim every slip: Slip { @times_held(slip) == (old self).times_held(slip) }
   claim @credit() == @scheme.rebate(@purchases)
   claim @purchases == old @purchases
   claim if result is some(note) {
@@ -81,6 +94,8 @@ pub fn Chain.correct(edit self, serial: Serial, today: time.Date) -> Note? {
 // Takes in a note that was issued before, here or elsewhere. Returns the notes that fall as a
 // result: this one if it loses, and otherwise the ones that it displaces.
 pub fn Chain.offer(edit self, note: Note) -> List<Note> {
+  proved require every other in @notes { other.serial != note.serial }
+  claim every slip: Slip { @times_held(slip) == (old self).times_held(slip) }
   claim if fails { identical(self, old self) }
   claim @purchases == old @purchases
   claim if succeeds {
@@ -122,6 +137,7 @@ fn Chain.adds_up(self, note: Note, earlier_purchases: Paise) -> Bool {
 
 fn slips_in(notes: [Note]) -> List<Slip> {
   claim result.sum(slip => slip.value()) == covered_value(notes)
+  claim every slip: Slip { result.count_of(slip) == times_covered(notes, slip) }
 
   notes.flat_map(note => note.covers)
 }
@@ -130,6 +146,12 @@ fn remove_each(edit slips: List<Slip>, unwanted: [Slip]) {
   claim if succeeds {
     slips.sum(slip => slip.value())
       == (old slips).sum(slip => slip.value()) - unwanted.sum(slip => slip.value())
+  }
+
+  claim if succeeds {
+    every slip: Slip {
+      slips.count_of(slip) == (old slips).count_of(slip) - unwanted.count_of(slip)
+    }
   }
 
   for slip in unwanted {
