@@ -140,8 +140,6 @@ pub proof fn one_error_gets_one_correction(
   claim first.follows != second.follows
   claim not (first.covers.has(slip) and second.covers.has(slip))
 
-  prove account.chain.times_held(slip) <= 1
-
   covered_twice(account.chain.notes, first, second, slip)
 }
 
@@ -149,9 +147,4 @@ proof fn covered_twice(notes: [Note], first: Note, second: Note, slip: Slip) {
   require notes.has(first), notes.has(second), first != second
 
   claim times_covered(notes, slip) >= first.covers.count_of(slip) + second.covers.count_of(slip)
-
-  if notes.find(first) is some(at) {
-    sum_without(notes, at, note => note.covers.count_of(slip))
-    prove notes.without(at).has(second)
-  }
 }

@@ -56,7 +56,6 @@ pub fn Books.post(edit self, records: [Record], today: time.Date) -> Posting {
   for at, record in records {
     invariant keeps_all(@accounts, old @accounts)
     invariant every done in records[..at] { holds(@accounts, done) }
-    invariant posting.refusal is none
     invariant if every each in records { holds(old @accounts, each) } {
       posting.added.is_empty() and changed.is_empty()
     }

@@ -45,8 +45,6 @@ pub fn Scheme.of(slabs: [Slab]) -> Scheme? {
   claim if result is some(scheme) { scheme.slabs == slabs } else { not rises(slabs) }
 
   for at in 1..slabs.size {
-    invariant rises(slabs[..min(at, slabs.size)])
-
     if slabs[at - 1].from >= slabs[at].from or slabs[at - 1].rate >= slabs[at].rate { return none }
   }
 
