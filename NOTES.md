@@ -13,3 +13,16 @@
 4. When orders and returns stop, corrections stop.
 5. Every order and return counts once, however often it's entered or delivered.
 6. A shop never owes money because of its rebate, never gets more than it spent, and never gets less for buying more.
+
+## Other rules that a user would notice
+- A threshold is reached at exactly its amount.
+- Once a shop earns a rebate, any slip that changes it by a paisa or more gets a note, even if no threshold was crossed.
+- Of two overlapping notes, the one with the earlier date stands, then the one that covers more slips, and then the one from the lower-numbered device.
+- A fallen note is offset in full, and a new note makes up any difference. So a device that comes back with an early note can cause a run of later ones to be offset.
+- A slip is known by its device and number, within one shop's month. The same slip again is ignored, and a different one with that number is refused.
+- A note counts as issued once it's saved. One that a crash catches before then was never shared.
+- A device may see a return before its order. Nothing is due while the purchases that it knows of are below zero.
+- A higher slab needs a higher rate, and rates run from 0% to 100% with at most two decimals.
+- The faults stop after the last day of trade. The devices reconcile on the next day, and any notes from that bear its date.
+- A seed gives the same orders and returns whatever the faults and slabs are.
+- A shop with no slips in a month has no statement for it.
