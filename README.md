@@ -52,10 +52,12 @@ These hold for any documents in any order, provided that the call returns and do
   The tests try generated schedules with crashes, and every order of merges for three devices with
   a slip each.
 - That the journal holds just what the accounts do, so that a restart loses nothing that was saved.
+- What each kind of document adds to the totals above, such as that a return subtracts its price.
 - The simulation, the options and the printed statements, whose rows the tests add up again.
 
 Each run also checks, before it prints, that the devices agree and that their purchases match the
 simulated trade.
 
 A month of 1,000 shops on 10 devices takes about a second. A year of 500 shops takes about 20
-seconds and 1 GB, since every device keeps every record and replays them all after a crash.
+seconds and 1 GB, since every device keeps every record and replays them all after a crash. The
+sizes have no limit, and a run that doesn't fit in memory exits with 102.
