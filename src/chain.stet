@@ -40,6 +40,14 @@ pub spec fn Chain.times_held(self, slip: Slip) -> Int {
   times_covered(@notes, slip) + @uncovered.count_of(slip)
 }
 
+// Which of two overlapping notes stands, as NOTES.md words it.
+pub spec fn beats(note: Note, rival: Note) -> Bool {
+  if note.date != rival.date { return note.date < rival.date }
+  if note.covers.size != rival.covers.size { return note.covers.size > rival.covers.size }
+  if note.serial.device != rival.serial.device { return note.serial.device < rival.serial.device }
+  note.serial.number < rival.serial.number
+}
+
 fn serial_before(notes: [Note], at: Size) -> Serial? {
   if at == 0 { none } else { notes[at - 1].serial }
 }
@@ -126,6 +134,8 @@ fn Chain.place_after(self, follows: Serial?) -> Size? {
 // The earlier note wins, since the shop has had it longer, and then the one with more evidence.
 // Any fixed order would give the right credit, so a device with a wrong clock does no harm.
 fn outranks(note: Note, rival: Note) -> Bool {
+  claim result == beats(note, rival)
+
   (note.date, -note.covers.size, note.serial) < (rival.date, -rival.covers.size, rival.serial)
 }
 

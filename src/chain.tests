@@ -62,6 +62,16 @@ test "of two overlapping notes, the same one stands whichever arrives first" {
   expect chain.notes == [winner]
 }
 
+test "the lower-numbered device wins a tie, however many notes each has issued" {
+  winner = Note { ..first_note(0, 1, [first_order]), serial: serial(0, each(1..=3)) }
+  loser = Note { ..first_note(1, 1, [first_order]), serial: serial(1, each(1..=3)) }
+  (first, second) = each((winner, loser), (loser, winner))
+
+  var chain = chain_of([first_order])
+  expect chain.offer(first).is_empty()
+  expect chain.offer(second) == [loser]
+}
+
 test "a note falls with the one that it follows, and its slips are covered afresh" {
   var chain = chain_of([first_order])
   credit = chain.issue(0, 2)
