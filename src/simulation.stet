@@ -77,13 +77,7 @@ type World {
 pub fn run(plan: Plan) -> Outcome {
   // Trade has its own generator, so that a seed gives the same trade whatever the faults are.
   var trade = Trade.new(plan.devices, plan.shops, random.stream(plan.seed, 0))
-  var world = World {
-    plan,
-    rng: random.stream(plan.seed, 1),
-    nodes: List.filled_by(plan.devices, id => Node { device: Device.new(id, plan.scheme) }),
-    network: Network.new(plan.faults, random.stream(plan.seed, 2)),
-    today: plan.start,
-  }
+  var world = World.new(plan)
 
   var visits = List<Visit>()
   while world.today < plan.closing {
@@ -97,6 +91,16 @@ pub fn run(plan: Plan) -> Outcome {
   var devices = List<Device>()
   for node in take world.nodes { devices.push(node.device) }
   Outcome { devices, visits, traffic: world.network.traffic, mishaps: world.mishaps }
+}
+
+fn World.new(plan: Plan) -> World {
+  World {
+    plan,
+    rng: random.stream(plan.seed, 1),
+    nodes: List.filled_by(plan.devices, id => Node { device: Device.new(id, plan.scheme) }),
+    network: Network.new(plan.faults, random.stream(plan.seed, 2)),
+    today: plan.start,
+  }
 }
 
 fn World.run_day(edit self, visits: [Visit]) {

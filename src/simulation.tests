@@ -1,5 +1,5 @@
 import ./model { expect_reconciled }
-import ./samples { day, order }
+import ./samples { april, day, order }
 
 type Few = Int where 1 <= it <= 5
 
@@ -63,6 +63,60 @@ test "a rough month has every kind of fault and document, and the same trade as 
 test "a device that works alone never has to offset a note, even if it keeps crashing" (seed: Int) {
   outcome = run(Plan { ..calm(seed, 1), crashes: 100 })
   expect outcome.devices[0].disk.journal.all(record => record.document is not :offset(_))
+}
+
+// Two devices, each with a slip that the other lacks.
+fn strangers() -> World {
+  var world = World.new(calm(1, 2))
+  for id in 0..2 {
+    world.enter(Visit { account: april(0), slip: order(id, 1, 500) })
+  }
+
+  world
+}
+
+fn World.journal_sizes(self) -> List<Int> { @nodes.map(node => node.device.disk.journal.size) }
+
+test "an offline device neither asks nor answers, and catches up once it's back" {
+  var world = strangers()
+  away = each(0, 1)
+  world.nodes[away].is_offline = true
+  world.gossip()
+  expect world.network.traffic.sent == 1  // The other device's request.
+  expect world.journal_sizes() == [1, 1]
+
+  world.nodes[away].is_offline = false
+  world.gossip()
+  expect world.journal_sizes() == [2, 2]
+}
+
+test "an answer that comes after a device has gone offline is lost" {
+  var world = strangers()
+  batch = world.nodes[0].device.answer(world.nodes[1].device.request(0))
+  world.network.send(Message { from: 0, to: 1, body: :batch(batch) })
+  world.nodes[1].is_offline = true
+  world.end_round()
+  expect world.journal_sizes() == [1, 1] and world.network.is_empty()
+}
+
+test "a device learns of nobody else's documents on a day that's counted as offline" (seed: Int) {
+  plan = Plan { ..calm(seed, 4), faults: Faults { delays: 50, repeats: 50 }, offline: 50 }
+  var world = World.new(plan), trade = Trade.new(plan.devices, plan.shops, random.new(seed))
+  var days_away = 0
+  while world.today < plan.closing {
+    sizes = world.journal_sizes()
+    world.run_day(trade.visits(world.today))
+    for id, node in world.nodes {
+      if not node.is_offline { continue }
+
+      days_away += 1
+      for record in node.device.disk.journal[sizes[id]..] {
+        expect record.document.id() is :slip(serial) | :note(serial) and serial.device == id
+      }
+    }
+  }
+
+  expect world.mishaps.offline_days == days_away
 }
 
 test "the closing check notices a device that's ahead, and a slip that no device has" {
