@@ -61,6 +61,9 @@ fn summary(outcome: Outcome) -> Text {
 }
 
 fn print_report(outcome: Outcome) {
+  // A failure to write is never swallowed.
+  claim if succeeds { io.with_stdout returned _ }
+
   accounts = outcome.devices[0].books.accounts
   io.with_stdout(add => {
     for id in accounts.keys().sorted() { add("{statement(id, accounts[id])}\n") }
@@ -68,12 +71,8 @@ fn print_report(outcome: Outcome) {
   })
 }
 
-fn main() -> u8 {
-  plan = plan_from(cli.read<Options>("rebates")) catch e { return cli.report(e) }
-  outcome = simulation.run(plan) catch refusal {
-    return io.report(1, "rebates: a device refused a document, since {refusal.message}")
-  }
-
+// Prints the statements if the run reconciled, and returns the exit code.
+fn conclude(outcome: Outcome) -> u8 {
   if outcome.discrepancy() is some(found) { return io.report(1, "rebates: {found.message}") }
 
   print_report(outcome) catch e {
@@ -81,4 +80,27 @@ fn main() -> u8 {
   }
 
   0
+}
+
+fn main() -> u8 {
+  // Only a run that passed the closing check is printed.
+  claim before print_report(outcome) {
+    any Outcome.discrepancy(checked) returned found {
+      identical(checked, outcome) and found is none
+    }
+  }
+
+  claim never uses Stdout except [print_report, cli.read, cli.report]
+
+  // Once the options are accepted, the exit code says how the run went.
+  claim if not cli.report called {
+    result == if print_report returned _ { 0 } else if print_report called { 3 } else { 1 }
+  }
+
+  plan = plan_from(cli.read<Options>("rebates")) catch e { return cli.report(e) }
+  outcome = simulation.run(plan) catch refusal {
+    return io.report(1, "rebates: a device refused a document, since {refusal.message}")
+  }
+
+  conclude(outcome)
 }

@@ -1,4 +1,5 @@
 // These tests run the real main on a simulated machine.
+import system { FakeLog, FakeStdout }
 import server/scenarios { run_command, start_command }
 import ./model { rebate_due }
 
@@ -88,4 +89,20 @@ test "a reader that goes away ends the tool with 141" with scenarios {
     process.close_output()
     expect process.wait_for_exit(1m) == 141
   })
+}
+
+fn default_outcome() -> Outcome { simulation.run(plan_from(Options { slabs: [] })) }
+
+test "a run that didn't reconcile prints no statement, and exits with 1"
+    with Stdout = FakeStdout.new(), Log = FakeLog.new() {
+  var outcome = default_outcome()
+  _ = outcome.visits.pop()
+  expect conclude(outcome) == 1 and Stdout.out.is_empty()
+  expect Log.lines == ["rebates: the purchases aren't what the shops really bought"]
+}
+
+test "output that can't be written exits with 3"
+    with Stdout = FakeStdout { lost: true }, Log = FakeLog.new() {
+  expect conclude(default_outcome()) == 3
+  expect Log.lines is [line] and line.starts_with("rebates: the output is incomplete: ")
 }

@@ -10,3 +10,11 @@ test "$(grep -c '^Shop ' out)" = 3
 code=0
 "$PROGRAM" --devices 0 2> err || code=$?
 test "$code" = 2
+
+# Statements that a full disk lost aren't reported as a success.
+if [ -w /dev/full ]; then
+  code=0
+  "$PROGRAM" > /dev/full 2> err || code=$?
+  test "$code" = 3
+  grep -q 'the output is incomplete' err
+fi
