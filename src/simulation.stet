@@ -1,7 +1,7 @@
 // Runs the devices through days of trade and faults, and then lets them reconcile.
 import random
 import time
-import ./books { AccountId }
+import ./books { AccountId, Books }
 import ./device { Device }
 import ./documents { DeviceId }
 import ./money { Paise }
@@ -35,8 +35,18 @@ pub table Discrepancy | message: LogLine {
   wrong_purchases     | "the purchases aren't what the shops really bought"
 }
 
+spec fn same_documents(books: Books, other: Books) -> Bool {
+  books.accounts.size == other.accounts.size and every id, account in books.accounts {
+    other.accounts.get(id) is some(agreed) and account.documents == agreed.documents
+  }
+}
+
 // Checks what no one device can: that they all agree, with each other and with the real trade.
 pub fn Outcome.discrepancy(self) -> Discrepancy? {
+  claim if result is none {
+    every device in @devices { same_documents(device.books, @devices[0].books) }
+  }
+
   accounts = @devices[0].books.accounts
   for device in @devices {
     if device.books.accounts.size != accounts.size { return :devices_differ }

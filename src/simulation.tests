@@ -1,5 +1,6 @@
+import ./device { Batch }
 import ./model { expect_reconciled }
-import ./samples { april, day, order }
+import ./samples { april, day, order, slip_record }
 
 type Few = Int where 1 <= it <= 5
 
@@ -126,5 +127,18 @@ test "the closing check notices a device that's ahead, and a slip that no device
   expect outcome.discrepancy() == :wrong_purchases
 
   outcome.devices[0].enter(extra.account, extra.slip, day(30))
+  expect outcome.discrepancy() == :devices_differ
+}
+
+test "the closing check notices an account that only one device has, or that it alone lacks" {
+  var outcome = run(calm(1, 3))
+  odd = each(0..3)
+  (own_shop, others_shop) = each<(Size?, Size?)>((7, none), (none, 7), (7, 8))
+  for id, edit device in outcome.devices {
+    shop = (if id == odd { own_shop } else { others_shop }) else continue
+    record = slip_record(april(shop), order(0, 9_999, 1))
+    device.receive(9, Batch { start: 0, records: [record] }, day(30))
+  }
+
   expect outcome.discrepancy() == :devices_differ
 }
