@@ -1,7 +1,9 @@
 // These tests run the real main on a simulated machine.
 import system { FakeLog, FakeStdout }
 import server/scenarios { run_command, start_command }
-import ./model { rebate_due }
+import ./model { rebate_due, standard_slabs }
+import ./samples { Rung, rising_slabs }
+import ./scheme { Rate }
 
 fn with_tool(scene: fn()) { scenarios.run(main, autostart: false, scene) }
 
@@ -44,7 +46,7 @@ test "the printed rows add up to the rebate due, which no fault changes" (seed: 
 
     totals = add_up(rough.stdout)
     expect not totals.is_empty() and totals == add_up(calm.stdout)
-    for (_, purchases, credit) in totals { expect credit == rebate_due(purchases) }
+    for (_, purchases, credit) in totals { expect credit == rebate_due(standard_slabs, purchases) }
   })
 }
 
@@ -53,6 +55,22 @@ test "slabs replace the standard scheme, and can come in any order" with scenari
     totals = add_up(run_command("--slab 50000:10 --slab 0:0.25").stdout)
     expect totals.map(((_, purchases, credit)) => (purchases, credit))
       == [(43_151_89, 107_87), (57_248_57, 5_724_85), (78_398_79, 7_839_87)]
+  })
+}
+
+test "any slabs give the rebate that they promise, through crashes too" (
+  seed: u16,
+  first: (Rung, Rate),
+  others: List<(Rung, Rate)>,
+) with scenarios {
+  slabs = rising_slabs([first] + others).reversed()
+  options =
+    slabs.map(slab => "--slab {slab.from / 100}:{slab.rate / 100}.{(slab.rate % 100).zero_pad(2)}")
+  with_tool(() => {
+    result = run_command("--seed {seed} --crashes 60 {options.join(" ")}")
+    totals = add_up(result.stdout)
+    expect result.exit_code == 0 and not totals.is_empty()
+    for (_, purchases, credit) in totals { expect credit == rebate_due(slabs, purchases) }
   })
 }
 

@@ -1,17 +1,26 @@
 // The spec's rules, written the slow and obvious way, from the documents alone.
 import ./books { AccountId, Record }
 import ./documents { Note, Slip }
+import ./scheme { Slab }
 
-// The standard scheme.
-pub fn rebate_due(purchases: Int) -> Int {
-  if purchases >= 1_00_000_00 { return purchases * 35 / 1000 }
-  if purchases >= 50_000_00 { return purchases / 50 }
-  if purchases >= 25_000_00 { return purchases / 100 }
-  0
+pub const standard_slabs: List<Slab> = [
+  Slab { from: 25_000_00, rate: 100 },
+  Slab { from: 50_000_00, rate: 200 },
+  Slab { from: 1_00_000_00, rate: 350 },
+]
+
+// The most that any slab offers on these purchases. The slabs can be in any order.
+pub fn rebate_due(slabs: [Slab], purchases: Int) -> Int {
+  var best = 0
+  for slab in slabs {
+    if purchases >= slab.from { best = max(best, purchases * slab.rate / 10_000) }
+  }
+
+  best
 }
 
 // Expects a journal to hold each of these slips once and no others, and to settle them exactly.
-pub fn expect_reconciled(journal: [Record], slips: [(AccountId, Slip)]) {
+pub fn expect_reconciled(journal: [Record], slips: [(AccountId, Slip)], slabs: [Slab]) {
   var accounts = Set.of(slips.map(((account, _)) => account))
   for record in journal { _ = accounts.add(record.account) }
 
@@ -36,7 +45,7 @@ pub fn expect_reconciled(journal: [Record], slips: [(AccountId, Slip)]) {
     made = slips.filter_map(((owner, slip)) => if owner == account { slip } else { none })
     expect held.sorted_by(slip => slip.serial) == made.sorted_by(slip => slip.serial)
     purchases = made.sum(slip => if slip.kind is :order { slip.price } else { -slip.price })
-    expect credit == rebate_due(purchases)
+    expect credit == rebate_due(slabs, purchases)
 
     // Of the notes that are left, no two correct the same credit or rest on the same slip.
     for note in notes {

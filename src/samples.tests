@@ -1,7 +1,8 @@
-// Short ways for tests to write dates, slips and records.
+// Short ways for tests to write dates, slips, records and schemes.
 import time
 import ./books { AccountId, Record, ShopId }
 import ./documents { DeviceId, Price, Serial, Slip }
+import ./scheme { Rate, Scheme, Slab }
 
 // A day in April 2026.
 pub fn day(number: Int) -> time.Date {
@@ -23,3 +24,18 @@ pub fn april(shop: ShopId) -> AccountId { AccountId { shop, month: day(1).year_m
 pub fn slip_record(account: AccountId, slip: Slip) -> Record {
   Record { account, document: :slip(slip) }
 }
+
+// A threshold of up to 1,50,000 rupees, in steps that tests' purchases can land on.
+pub type Rung = Int where 0 <= it <= 12
+
+// Makes valid slabs of any generated values, by pairing the thresholds and the rates in order.
+pub fn rising_slabs(drawn: [(Rung, Rate)]) -> List<Slab> {
+  rungs = Set.of(drawn.map(pair => pair.0)).keys().sorted()
+  rates = Set.of(drawn.map(pair => pair.1)).keys().sorted()
+  List.filled_by(min(rungs.size, rates.size), at => Slab {
+    from: rungs[at] * 12_500_00,
+    rate: rates[at],
+  })
+}
+
+pub fn scheme_of(slabs: [Slab]) -> Scheme { Scheme.of(slabs) else panic("the slabs must rise") }

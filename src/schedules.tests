@@ -2,9 +2,9 @@
 import ./books { AccountId, Record }
 import ./device { Batch, Device }
 import ./documents { Kind, Slip }
-import ./model { expect_reconciled }
-import ./samples { april, day, order, returned, serial }
-import ./scheme { Scheme }
+import ./model { expect_reconciled, standard_slabs }
+import ./samples { Rung, april, day, order, returned, rising_slabs, scheme_of, serial }
+import ./scheme { Rate, Slab }
 
 type Who = Int where 0 <= it <= 2
 type Day = Int where 1 <= it <= 3
@@ -25,7 +25,9 @@ type Step =
   | crash(Who, written: u8)
   | set_clock(Day)  // It can go backward.
 
-fn three_devices() -> List<Device> { List.filled_by(3, id => Device.new(id, Scheme.standard())) }
+fn three_devices(slabs: [Slab]) -> List<Device> {
+  List.filled_by(3, id => Device.new(id, scheme_of(slabs)))
+}
 
 fn pull(edit devices: List<Device>, from: Int, to: Int) {
   batch = devices[from].answer(devices[to].request(from))
@@ -35,17 +37,19 @@ fn pull(edit devices: List<Device>, from: Int, to: Int) {
 
 fn journal_sizes(devices: [Device]) -> List<Int> { devices.map(device => device.disk.journal.size) }
 
-fn expect_agreement(devices: [Device], slips: [(AccountId, Slip)]) {
+fn expect_agreement(devices: [Device], slips: [(AccountId, Slip)], slabs: [Slab]) {
   for device in devices {
-    expect_reconciled(device.disk.journal, slips)
+    expect_reconciled(device.disk.journal, slips, slabs)
     expect Set.of(device.disk.journal) == Set.of(devices[0].disk.journal)
   }
 }
 
 test "whatever happens first, devices that stay in touch settle exactly and then stop" (
   rounds: [List<Step>; 4],
+  drawn: List<(Rung, Rate)>,
 ) {
-  var devices = three_devices(), today = day(1)
+  slabs = each(standard_slabs, rising_slabs(drawn))
+  var devices = three_devices(slabs), today = day(1)
   var slips = List<(AccountId, Slip)>(), sent = List<(Who, Who, Batch)>(), issued = Set<Record>()
   for step in rounds.flat_map(steps => steps) {
     match step {
@@ -80,7 +84,7 @@ test "whatever happens first, devices that stay in touch settle exactly and then
     for from in reverse 0..3 { pull(edit devices, from, (from + 1) % 3) }
   }
 
-  expect_agreement(devices, slips)
+  expect_agreement(devices, slips, slabs)
   expect Set.of(devices[0].disk.journal).has_all(issued)
 
   sizes = journal_sizes(devices)
@@ -100,7 +104,7 @@ test "every order of merges comes to an end, with the right credit" {
     [order(0, 1, 30_000_00), order(1, 1, 25_000_00), returned(2, 1, 10_000_00)],
     [order(0, 1, 15_000_00), order(1, 1, 15_000_00), returned(2, 1, 10_000_00)],
   )
-  var start = three_devices()
+  var start = three_devices(standard_slabs)
   for id, slip in slips {
     start[id].enter(april(0), slip, day(1))
     start[id].save()
@@ -121,7 +125,7 @@ test "every order of merges comes to an end, with the right credit" {
     }
 
     if is_final {
-      expect_agreement(devices, slips.map(slip => (april(0), slip)))
+      expect_agreement(devices, slips.map(slip => (april(0), slip)), standard_slabs)
     }
   }
 }

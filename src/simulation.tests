@@ -1,6 +1,7 @@
 import ./device { Batch }
-import ./model { expect_reconciled }
-import ./samples { april, day, order, slip_record }
+import ./model { expect_reconciled, standard_slabs }
+import ./samples { Rung, april, day, order, rising_slabs, scheme_of, slip_record }
+import ./scheme { Rate, Slab }
 
 type Few = Int where 1 <= it <= 5
 
@@ -15,11 +16,11 @@ fn calm(seed: Int, devices: Count) -> Plan {
   }
 }
 
-fn expect_exact(outcome: Outcome) {
+fn expect_exact(outcome: Outcome, slabs: [Slab]) {
   expect outcome.discrepancy() is none
 
   journal = outcome.devices[0].disk.journal
-  expect_reconciled(journal, outcome.visits.map(visit => (visit.account, visit.slip)))
+  expect_reconciled(journal, outcome.visits.map(visit => (visit.account, visit.slip)), slabs)
   for device in outcome.devices {
     expect device.disk.journal.size == journal.size
     expect Set.of(device.disk.journal) == Set.of(journal)
@@ -40,14 +41,17 @@ test "under any faults, every device ends with the exact rebate on the real trad
   faults: Faults,
   offline: Percent,
   crashes: Percent,
+  drawn: List<(Rung, Rate)>,
 ) {
-  expect_exact(run(Plan { ..calm(seed, devices), faults, offline, crashes }))
+  slabs = each(standard_slabs, rising_slabs(drawn))
+  plan = Plan { ..calm(seed, devices), scheme: scheme_of(slabs), faults, offline, crashes }
+  expect_exact(run(plan), slabs)
 }
 
 test "a rough month has every kind of fault and document, and the same trade as a calm one" {
   faults = Faults { loss: 30, delays: 30, repeats: 30 }
   outcome = run(Plan { ..calm(1, 4), faults, offline: 40, crashes: 50 })
-  expect_exact(outcome)
+  expect_exact(outcome, standard_slabs)
   expect outcome.visits == run(calm(1, 4)).visits
 
   Mishaps { offline_days, crashes, slips_entered_again } = outcome.mishaps
