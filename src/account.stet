@@ -24,6 +24,7 @@ pub type Account {
   claim every slip: Slip {
     @chain.times_held(slip) == if @documents.get(:slip(slip.serial)) == :slip(slip) { 1 } else { 0 }
   }
+  claim every method { @chain.scheme == old @chain.scheme }
 
 pub fn Account.new(scheme: Scheme) -> Account { Account { chain: Chain.new(scheme) } }
 

@@ -19,6 +19,8 @@ pub type Books {
 }
   // The device never rests with a shop's credit wrong for what it knows.
   claim every _, account in @accounts { account.is_settled() }
+  claim every _, account in @accounts { account.chain.scheme == @scheme }
+  claim every method { @device == old @device and @scheme == old @scheme }
 
 pub data Posting {
   // The records that were new, and then those that they caused. Each comes after all it rests on.

@@ -27,6 +27,7 @@ pub type Chain {
     covered_value(@notes[..size]) == purchases_before(@notes, size)
       and @notes[..size].sum(note => note.amount) == @scheme.rebate(purchases_before(@notes, size))
   }
+  claim every method { @scheme == old @scheme }
 
 spec fn covered_value(notes: [Note]) -> Int {
   notes.sum(note => note.covers.sum(slip => slip.value()))

@@ -25,8 +25,13 @@ pub type Device {
 }
   // A note is issued once it's saved. Nothing alters or removes it after that, not even a crash.
   claim every method { (old @disk.journal).is_prefix_of(@disk.journal) }
+  claim every method {
+    @books.device == old @books.device and @books.scheme == old @books.scheme
+  }
 
 pub fn Device.new(id: DeviceId, scheme: Scheme) -> Device {
+  claim result.books.device == id and result.books.scheme == scheme
+
   Device { books: Books.new(id, scheme) }
 }
 

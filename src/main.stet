@@ -26,6 +26,8 @@ data Options {
 Options is cli.Cli { slabs as "--slab RUPEES:PERCENT" }
 
 fn scheme_from(slabs: [Slab]) -> Scheme {
+  claim if succeeds and not slabs.is_empty() { is_permutation(result.slabs, slabs) }
+
   if slabs.is_empty() { return Scheme.standard() }
 
   Scheme.of(slabs.sorted_by(slab => slab.from))
@@ -87,6 +89,13 @@ fn main() -> u8 {
   claim before print_report(outcome) {
     any Outcome.discrepancy(checked) returned found {
       identical(checked, outcome) and found is none
+    }
+  }
+
+  // Its devices followed the slabs that the options gave.
+  claim before print_report(outcome) {
+    any cli.read<Options>(_, _, _, _, _) returned options {
+      every device in outcome.devices { device.books.scheme == scheme_from(options.slabs) }
     }
   }
 

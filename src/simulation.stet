@@ -83,8 +83,14 @@ type World {
   stage: Int = 0,  // This is 0 during the day's visits, and then counts its rounds.
   mishaps: Mishaps = Mishaps {},
 }
+  claim every node in @nodes { node.device.books.scheme == @plan.scheme }
+  claim every method { @plan == old @plan }
 
 pub fn run(plan: Plan) -> Outcome {
+  claim if succeeds {
+    every device in result.devices { device.books.scheme == plan.scheme }
+  }
+
   // Trade has its own generator, so that a seed gives the same trade whatever the faults are.
   var trade = Trade.new(plan.devices, plan.shops, random.stream(plan.seed, 0))
   var world = World.new(plan)
