@@ -1,6 +1,6 @@
 // One device's copy of one shop's month.
 import time
-import ./chain { Chain, times_covered }
+import ./chain { Chain, has_answered }
 import ./documents { Document, DocumentId, Note, Offset, Refusal, Serial, Slip }
 import ./money { Paise }
 import ./scheme { Scheme }
@@ -19,6 +19,26 @@ pub type Account {
     if document is :note(note) and not @documents.has(:offset(note.serial)) {
       @chain.notes.has(note) or @fallen.has(note)
     }
+  }
+  // Only a note that has fallen is offset, and only once.
+  claim every note in @chain.notes { not @documents.has(:offset(note.serial)) }
+  claim every at, note in @fallen {
+    @documents.get(:note(note.serial)) == :note(note)
+      and not @documents.has(:offset(note.serial))
+      and not @chain.notes.has(note)
+      and every earlier in 0..at { @fallen[earlier].serial != note.serial }
+  }
+  claim every _, document in @documents {
+    if document is :offset(offset) {
+      @documents.get(:note(offset.note)) is some(:note(note)) and offset.amount == -note.amount
+    }
+  }
+  // A note is held only with the one that it follows, and none is left out of the chain unbeaten.
+  claim every _, document in @documents {
+    if document is :note(note) and note.follows is some(earlier) { @documents.has(:note(earlier)) }
+  }
+  claim every _, document in @documents {
+    if document is :note(note) { has_answered(@chain.notes, note) }
   }
   // Each slip is counted once, by a standing note or among those that are still to be covered.
   claim every slip: Slip {
@@ -47,6 +67,10 @@ pub spec fn Account.is_settled(self) -> Bool {
   @fallen.is_empty()
     and @documents.values().sum(document => document.credit())
       == @chain.scheme.rebate(@chain.purchases)
+}
+
+pub spec fn Account.holds_note(self, note: Note) -> Bool {
+  @documents.get(:note(note.serial)) == :note(note)
 }
 
 pub spec fn Account.keeps_all_of(self, earlier: Account) -> Bool {
@@ -123,29 +147,3 @@ fn Account.offset_next(edit self) -> Document? {
 }
 
 fn offset_of(note: Note) -> Offset { Offset { note: note.serial, amount: -note.amount } }
-
-// The note was issued, and hasn't been offset.
-pub spec fn Account.is_effective(self, note: Note) -> Bool {
-  @documents.get(:note(note.serial)) == :note(note) and not @documents.has(:offset(note.serial))
-}
-
-pub proof fn one_error_gets_one_correction(
-  account: Account,
-  first: Note,
-  second: Note,
-  slip: Slip,
-) {
-  require account.is_settled()
-  require account.is_effective(first), account.is_effective(second), first != second
-
-  claim first.follows != second.follows
-  claim not (first.covers.has(slip) and second.covers.has(slip))
-
-  covered_twice(account.chain.notes, first, second, slip)
-}
-
-proof fn covered_twice(notes: [Note], first: Note, second: Note, slip: Slip) {
-  require notes.has(first), notes.has(second), first != second
-
-  claim times_covered(notes, slip) >= first.covers.count_of(slip) + second.covers.count_of(slip)
-}

@@ -49,6 +49,16 @@ pub spec fn beats(note: Note, rival: Note) -> Bool {
   note.serial.number < rival.serial.number
 }
 
+// If the note follows one of these notes, or is a first correction, then the one that stands in its
+// place is either that note or one that beats it.
+pub spec fn has_answered(notes: [Note], note: Note) -> Bool {
+  every at in 0..=notes.size {
+    if note.follows == serial_before(notes, at) {
+      at < notes.size and (notes[at] == note or beats(notes[at], note))
+    }
+  }
+}
+
 fn serial_before(notes: [Note], at: Size) -> Serial? {
   if at == 0 { none } else { notes[at - 1].serial }
 }
@@ -110,6 +120,13 @@ pub fn Chain.offer(edit self, note: Note) -> List<Note> {
   claim if succeeds {
     (result == [note] and identical(self, old self))
       or (@notes.last() == note and @notes[..@notes.size - 1] + result == old @notes)
+  }
+
+  claim if succeeds and note.follows != note.serial { has_answered(@notes, note) }
+  claim every other: Note {
+    if has_answered(old @notes, other) and other.follows != note.serial {
+      has_answered(@notes, other)
+    }
   }
 
   at = @place_after(note.follows) else return [note]

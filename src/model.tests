@@ -19,17 +19,31 @@ pub fn rebate_due(slabs: [Slab], purchases: Int) -> Int {
   best
 }
 
+// Starting from the month's first correction, the best of the notes that follow each one.
+fn standing(notes: [Note]) -> List<Note> {
+  var chain = List<Note>()
+  loop {
+    var rivals = notes.filter(note => note.follows == chain.last()?.serial)
+    earliest = rivals.map(note => note.date).min() else return chain
+    rivals.retain(note => note.date == earliest)
+    most = rivals.map(note => note.covers.size).max()
+    rivals.retain(note => note.covers.size == most)
+    chain.push(rivals.sorted_by(note => note.serial.device)[0])
+  }
+}
+
 // Expects a journal to hold each of these slips once and no others, and to settle them exactly.
 pub fn expect_reconciled(journal: [Record], slips: [(AccountId, Slip)], slabs: [Slab]) {
   var accounts = Set.of(slips.map(((account, _)) => account))
   for record in journal { _ = accounts.add(record.account) }
 
   for account in accounts {
-    var held = List<Slip>(), notes = List<Note>(), credit = 0
+    var held = List<Slip>(), issued = List<Note>(), notes = List<Note>(), credit = 0
     for record in journal.filter(record => record.account == account) {
       match record.document {
         :slip(slip) => held.push(slip)
         :note(note) => {
+          issued.push(note)
           notes.push(note)
           credit += note.amount
         }
@@ -51,6 +65,8 @@ pub fn expect_reconciled(journal: [Record], slips: [(AccountId, Slip)], slabs: [
     for note in notes {
       expect notes.count(other => other.follows == note.follows) == 1
     }
+
+    expect Set.of(notes) == Set.of(standing(issued))
 
     for slip in held {
       expect notes.sum(note => note.covers.count(each => each == slip)) <= 1
