@@ -69,9 +69,11 @@ pub spec fn Account.is_settled(self) -> Bool {
       == @chain.scheme.rebate(@chain.purchases)
 }
 
-pub spec fn Account.holds_note(self, note: Note) -> Bool {
-  @documents.get(:note(note.serial)) == :note(note)
+pub spec fn Account.holds(self, document: Document) -> Bool {
+  @documents.get(document.id()) == document
 }
+
+pub spec fn Account.holds_note(self, note: Note) -> Bool { @holds(:note(note)) }
 
 pub spec fn Account.keeps_all_of(self, earlier: Account) -> Bool {
   every id, document in earlier.documents { @documents.get(id) == document }
@@ -82,6 +84,10 @@ pub fn Account.add(edit self, document: Document) -> Bool {
   claim @keeps_all_of(old self)
   claim if succeeds { @documents.get(document.id()) == document }
   claim if fails or not result { identical(self, old self) }
+  claim if succeeds { result == not (old @documents).has(document.id()) }
+  claim every other: DocumentId {
+    other == document.id() or @documents.get(other) == (old @documents).get(other)
+  }
 
   // A repeat is accepted, and changes nothing.
   claim if (old @documents).get(document.id()) == document { succeeds and not result }
@@ -119,6 +125,14 @@ pub fn Account.settle(edit self, serial: Serial, today: time.Date) -> List<Docum
   claim @keeps_all_of(old self)
   claim @chain.purchases == old @chain.purchases
 
+  // It returns each document that the account gained, once, and never makes up a slip.
+  claim every document: Document {
+    result.count_of(document)
+      == if @holds(document) and not (old self).holds(document) { 1 } else { 0 }
+  }
+
+  claim every document in result { document is not :slip(_) }
+
   // There's nothing more to issue until another document comes.
   claim if (old self).is_settled() { result.is_empty() and identical(self, old self) }
 
@@ -126,6 +140,11 @@ pub fn Account.settle(edit self, serial: Serial, today: time.Date) -> List<Docum
   while @offset_next() is some(offset) {
     invariant @keeps_all_of(old self) and not @documents.has(:note(serial))
     invariant identical(@chain, old @chain)
+    invariant every document in issued { document is :offset(_) }
+    invariant every document: Document {
+      issued.count_of(document)
+        == if @holds(document) and not (old self).holds(document) { 1 } else { 0 }
+    }
 
     issued.push(offset)
   }

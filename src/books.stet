@@ -11,15 +11,17 @@ AccountId is Ordered
 
 pub data Record { account: AccountId, document: Document }
 
+pub type Accounts = Map<AccountId, Account>
+
 pub type Books {
   pub readonly device: DeviceId,
   pub readonly scheme: Scheme,
-  pub readonly accounts: Map<AccountId, Account> = Map(),
+  pub readonly accounts: Accounts = Map(),
   last_note_number: Size = 0,
 }
   // The device never rests with a shop's credit wrong for what it knows.
   claim every _, account in @accounts { account.is_settled() }
-  claim every _, account in @accounts { account.chain.scheme == @scheme }
+  claim all_follow(@accounts, @scheme)
   claim every method { @device == old @device and @scheme == old @scheme }
 
 pub data Posting {
@@ -28,15 +30,27 @@ pub data Posting {
   refusal: Refusal? = none,  // Why a record was refused. Those after it weren't tried.
 }
 
-spec fn holds(accounts: Map<AccountId, Account>, record: Record) -> Bool {
+pub spec fn holds(accounts: Accounts, record: Record) -> Bool {
   accounts.get(record.account) is some(account)
     and account.documents.get(record.document.id()) == record.document
 }
 
-spec fn keeps_all(accounts: Map<AccountId, Account>, earlier: Map<AccountId, Account>) -> Bool {
+// The list has each record that the accounts have gained since `earlier`, once, and no others.
+spec fn lists_gains(records: [Record], accounts: Accounts, earlier: Accounts) -> Bool {
+  every record: Record {
+    records.count_of(record)
+      == if holds(accounts, record) and not holds(earlier, record) { 1 } else { 0 }
+  }
+}
+
+spec fn keeps_all(accounts: Accounts, earlier: Accounts) -> Bool {
   every id, was in earlier {
     accounts.get(id) is some(account) and account.keeps_all_of(was)
   }
+}
+
+spec fn all_follow(accounts: Accounts, scheme: Scheme) -> Bool {
+  every _, account in accounts { account.chain.scheme == scheme }
 }
 
 pub fn Books.new(device: DeviceId, take scheme: Scheme) -> Books { Books { device, scheme } }
@@ -49,31 +63,19 @@ pub fn Books.post(edit self, records: [Record], today: time.Date) -> Posting {
     every record in records { holds(@accounts, record) }
   }
 
+  claim lists_gains(result.added, @accounts, old @accounts)
+  claim every record in result.added { record.document is not :slip(_) or records.has(record) }
+
   // Records that the device already has cause nothing, so corrections stop when news does.
   claim if every record in records { holds(old @accounts, record) } {
     result.added.is_empty() and result.refusal is none
   }
 
-  var posting = Posting {}, changed = Set<AccountId>()
-  for at, record in records {
-    invariant keeps_all(@accounts, old @accounts)
-    invariant every done in records[..at] { holds(@accounts, done) }
-    invariant if every each in records { holds(old @accounts, each) } {
-      posting.added.is_empty() and changed.is_empty()
-    }
-
-    invariant every id, account in @accounts { changed.has(id) or account.is_settled() }
-
-    edit account = @accounts.get_or_insert_by(record.account, () => Account.new(@scheme))
-    is_new = account.add(record.document) catch refusal {
-      posting.refusal = refusal
-      break
-    }
-
-    if not is_new { continue }
+  var posting = take_in(edit @accounts, @scheme, records), changed = Set<AccountId>()
+  for at, record in posting.added {
+    invariant every done in posting.added[..at] { changed.has(done.account) }
 
     _ = changed.add(record.account)
-    posting.added.push(record)
 
     // After a crash, this is how the device finds its place in its own series of notes.
     if record.document is :note(note) and note.serial.device == @device {
@@ -83,16 +85,94 @@ pub fn Books.post(edit self, records: [Record], today: time.Date) -> Posting {
 
   spec before_settling = @accounts
   for id in changed {
-    invariant keeps_all(@accounts, before_settling)
+    invariant keeps_all(@accounts, before_settling) and all_follow(@accounts, @scheme)
+    invariant lists_gains(posting.added, @accounts, old @accounts)
+    invariant every record in posting.added {
+      record.document is not :slip(_) or records.has(record)
+    }
+
     invariant every other, account in @accounts { _rest.has(other) or account.is_settled() }
 
-    edit account = @accounts.get(id) else panic("a changed account exists")
     serial = Serial { device: @device, number: @last_note_number + 1 }
-    for document in account.settle(serial, today) {
-      if document is :note(_) { @last_note_number = serial.number }
-      posting.added.push(Record { account: id, document })
-    }
+    spec before = @accounts
+    issued = settle(edit @accounts, id, serial, today)
+    proof gains_add_up(old @accounts, posting.added, before, issued, @accounts)
+    if issued.any(record => record.document is :note(_)) { @last_note_number = serial.number }
+    posting.added.append(issued)
   }
 
   posting
+}
+
+// Adds each record to its account until one is refused, and settles nothing.
+fn take_in(edit accounts: Accounts, scheme: Scheme, records: [Record]) -> Posting {
+  proved require all_follow(accounts, scheme)
+  claim keeps_all(accounts, old accounts) and all_follow(accounts, scheme)
+  claim lists_gains(result.added, accounts, old accounts)
+  claim every record in result.added { records.has(record) }
+  claim if result.refusal is none {
+    every record in records { holds(accounts, record) }
+  }
+
+  claim if every record in records { holds(old accounts, record) } {
+    result.added.is_empty() and result.refusal is none
+  }
+
+  claim if every _, account in old accounts { account.is_settled() } {
+    every id, account in accounts {
+      account.is_settled() or any record in result.added { record.account == id }
+    }
+  }
+
+  var added = List<Record>()
+  for at, record in records {
+    invariant keeps_all(accounts, old accounts) and all_follow(accounts, scheme)
+    invariant lists_gains(added, accounts, old accounts)
+    invariant every each in added { records.has(each) }
+    invariant every done in records[..at] { holds(accounts, done) }
+    invariant if every _, account in old accounts { account.is_settled() } {
+      every id, account in accounts {
+        account.is_settled() or any each in added { each.account == id }
+      }
+    }
+
+    edit account = accounts.get_or_insert_by(record.account, () => Account.new(scheme))
+    is_new = account.add(record.document) catch refusal { return Posting { added, refusal } }
+    if is_new { added.push(record) }
+  }
+
+  Posting { added }
+}
+
+// Settles one account, and returns what it issued.
+fn settle(
+  edit accounts: Accounts,
+  id: AccountId,
+  serial: Serial,
+  today: time.Date,
+) -> List<Record> {
+  claim keeps_all(accounts, old accounts) and lists_gains(result, accounts, old accounts)
+  claim accounts.get(id) is some(account) and account.is_settled()
+  claim accounts.get(id)?.chain.scheme == (old accounts).get(id)?.chain.scheme
+  claim every other: AccountId {
+    other == id or identical(accounts.get(other), (old accounts).get(other))
+  }
+
+  claim every record in result { record.account == id and record.document is not :slip(_) }
+
+  edit account = accounts.get(id) else panic("a changed account exists")
+  account.settle(serial, today).map(document => Record { account: id, document })
+}
+
+proof fn gains_add_up(
+  start: Accounts,
+  first: [Record],
+  middle: Accounts,
+  second: [Record],
+  end: Accounts,
+) {
+  require keeps_all(middle, start), lists_gains(first, middle, start)
+  require keeps_all(end, middle), lists_gains(second, end, middle)
+
+  claim lists_gains(first + second, end, start)
 }
