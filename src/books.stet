@@ -49,6 +49,13 @@ spec fn keeps_all(accounts: Accounts, earlier: Accounts) -> Bool {
   }
 }
 
+// None of the records is held yet, and none is repeated.
+spec fn are_new(records: [Record], accounts: Accounts) -> Bool {
+  every record in records {
+    not holds(accounts, record) and records.count_of(record) == 1
+  }
+}
+
 spec fn all_follow(accounts: Accounts, scheme: Scheme) -> Bool {
   every _, account in accounts { account.chain.scheme == scheme }
 }
@@ -65,6 +72,11 @@ pub fn Books.post(edit self, records: [Record], today: time.Date) -> Posting {
 
   claim lists_gains(result.added, @accounts, old @accounts)
   claim every record in result.added { record.document is not :slip(_) or records.has(record) }
+
+  // A restart relies on this to tell its journal from what the replay issued.
+  claim if result.refusal is none and are_new(records, old @accounts) {
+    records.is_prefix_of(result.added)
+  }
 
   // Records that the device already has cause nothing, so corrections stop when news does.
   claim if every record in records { holds(old @accounts, record) } {
@@ -84,8 +96,10 @@ pub fn Books.post(edit self, records: [Record], today: time.Date) -> Posting {
   }
 
   spec before_settling = @accounts
+  spec taken = posting.added
   for id in changed {
     invariant keeps_all(@accounts, before_settling) and all_follow(@accounts, @scheme)
+    invariant taken.is_prefix_of(posting.added)
     invariant lists_gains(posting.added, @accounts, old @accounts)
     invariant every record in posting.added {
       record.document is not :slip(_) or records.has(record)
@@ -114,6 +128,7 @@ fn take_in(edit accounts: Accounts, scheme: Scheme, records: [Record]) -> Postin
     every record in records { holds(accounts, record) }
   }
 
+  claim if result.refusal is none and are_new(records, old accounts) { result.added == records }
   claim if every record in records { holds(old accounts, record) } {
     result.added.is_empty() and result.refusal is none
   }
@@ -129,6 +144,7 @@ fn take_in(edit accounts: Accounts, scheme: Scheme, records: [Record]) -> Postin
     invariant keeps_all(accounts, old accounts) and all_follow(accounts, scheme)
     invariant lists_gains(added, accounts, old accounts)
     invariant every each in added { records.has(each) }
+    invariant if are_new(records, old accounts) { added == records[..at] }
     invariant every done in records[..at] { holds(accounts, done) }
     invariant if every _, account in old accounts { account.is_settled() } {
       every id, account in accounts {

@@ -3,7 +3,7 @@
 // Each device appends every record that it learns of to a journal, and asks its peers for the part
 // of theirs that it hasn't read. Any request or batch may be lost, late or repeated.
 import time
-import ./books { AccountId, Books, Record }
+import ./books { AccountId, Books, Record, holds }
 import ./documents { DeviceId, Slip }
 import ./scheme { Scheme }
 
@@ -23,14 +23,22 @@ pub type Device {
   pub readonly unsaved: List<Record> = [],
   cursors: Map<DeviceId, Size> = Map(),  // Like the disk's, but counting `unsaved` too.
 }
+  // The journal and what's still to be saved have each record of the accounts once, and no others.
+  claim every record: Record {
+    @disk.journal.count_of(record) + @unsaved.count_of(record)
+      == if holds(@books.accounts, record) { 1 } else { 0 }
+  }
   // A note is issued once it's saved. Nothing alters or removes it after that, not even a crash.
   claim every method { (old @disk.journal).is_prefix_of(@disk.journal) }
   claim every method {
     @books.device == old @books.device and @books.scheme == old @books.scheme
   }
 
+pub spec fn Device.holds(self, record: Record) -> Bool { holds(@books.accounts, record) }
+
 pub fn Device.new(id: DeviceId, scheme: Scheme) -> Device {
   claim result.books.device == id and result.books.scheme == scheme
+  claim result.disk.journal.is_empty() and result.unsaved.is_empty()
 
   Device { books: Books.new(id, scheme) }
 }
@@ -38,6 +46,12 @@ pub fn Device.new(id: DeviceId, scheme: Scheme) -> Device {
 // Enters one of this device's own slips. It's safe to enter it again if it may not have been saved.
 pub fn Device.enter(edit self, account: AccountId, slip: Slip, today: time.Date) {
   require slip.serial.device == @books.device
+  claim if succeeds { @holds(Record { account, document: :slip(slip) }) }
+
+  // Entering a slip again changes nothing.
+  claim if (old self).holds(Record { account, document: :slip(slip) }) {
+    succeeds and @unsaved == old @unsaved
+  }
 
   @post([Record { account, document: :slip(slip) }], today)
 }
@@ -55,6 +69,15 @@ pub fn Device.answer(self, request: Request) -> Batch {
 }
 
 pub fn Device.receive(edit self, peer: DeviceId, batch: Batch, today: time.Date) {
+  claim if succeeds and batch.start <= (old self).cursor(peer) {
+    every record in batch.records { @holds(record) }
+  }
+
+  // A batch that comes again causes nothing.
+  claim if every record in batch.records { (old self).holds(record) } {
+    succeeds and @unsaved == old @unsaved
+  }
+
   // This answers a request from before a crash, and rests on records that the crash lost.
   if batch.start > @cursor(peer) { return }
 
@@ -74,6 +97,9 @@ pub fn Device.save(edit self) {
 // from the disk alone. If the save cut a correction short, the restart finishes it.
 pub fn Device.crash(edit self, written: Size, today: time.Date) {
   require written <= @unsaved.size
+  claim @disk.journal == old @disk.journal + (old @unsaved)[..written]
+  claim every record in @disk.journal { @holds(record) }
+  claim every record in @unsaved { record.document is not :slip(_) }
 
   @disk.journal.extend(@unsaved[..written])
   @books = Books.new(@books.device, @books.scheme)
