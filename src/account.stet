@@ -75,8 +75,23 @@ pub spec fn Account.holds(self, document: Document) -> Bool {
 
 pub spec fn Account.holds_note(self, note: Note) -> Bool { @holds(:note(note)) }
 
+// The note ends the chain, and overlaps no other note, whether that stands or has fallen.
+pub spec fn Account.is_fresh(self, note: Note) -> Bool {
+  @chain.notes.last() == note and every other: Note {
+    if @holds_note(other) and other.follows == note.follows { other == note }
+  }
+}
+
 pub spec fn Account.keeps_all_of(self, earlier: Account) -> Bool {
   every id, document in earlier.documents { @documents.get(id) == document }
+}
+
+// The list has each document that the account has gained since `earlier`, once, and no others.
+pub spec fn Account.gained(self, documents: [Document], earlier: Account) -> Bool {
+  every document: Document {
+    documents.count_of(document)
+      == if @holds(document) and not earlier.holds(document) { 1 } else { 0 }
+  }
 }
 
 // Takes in a document, and returns whether it's new. Those that it rests on have to come first.
@@ -124,37 +139,71 @@ pub fn Account.settle(edit self, serial: Serial, today: time.Date) -> List<Docum
   claim @is_settled()
   claim @keeps_all_of(old self)
   claim @chain.purchases == old @chain.purchases
+  claim @gained(result, old self)
 
-  // It returns each document that the account gained, once, and never makes up a slip.
-  claim every document: Document {
-    result.count_of(document)
-      == if @holds(document) and not (old self).holds(document) { 1 } else { 0 }
+  // It never makes up a slip, and never issues a note that overlaps one that it knows of.
+  claim every document in result {
+    document is :offset(_)
+      or (document is :note(note) and note.serial == serial and @is_fresh(note))
   }
-
-  claim every document in result { document is not :slip(_) }
 
   // There's nothing more to issue until another document comes.
   claim if (old self).is_settled() { result.is_empty() and identical(self, old self) }
 
+  var issued = @offset_fallen()
+  if @correct(serial, today) is some(note) { issued.push(:note(note)) }
+  issued
+}
+
+fn Account.offset_fallen(edit self) -> List<Document> {
+  claim @fallen.is_empty() and identical(@chain, old @chain)
+  claim @keeps_all_of(old self) and @gained(result, old self)
+  claim every document in result { document is :offset(_) }
+  claim every serial: Serial {
+    @documents.has(:note(serial)) == (old @documents).has(:note(serial))
+  }
+
+  claim if (old @fallen).is_empty() { result.is_empty() and identical(self, old self) }
+
   var issued = List<Document>()
   while @offset_next() is some(offset) {
-    invariant @keeps_all_of(old self) and not @documents.has(:note(serial))
     invariant identical(@chain, old @chain)
+    invariant @keeps_all_of(old self) and @gained(issued, old self)
     invariant every document in issued { document is :offset(_) }
-    invariant every document: Document {
-      issued.count_of(document)
-        == if @holds(document) and not (old self).holds(document) { 1 } else { 0 }
+    invariant every serial: Serial {
+      @documents.has(:note(serial)) == (old @documents).has(:note(serial))
     }
 
     issued.push(offset)
   }
 
-  if @chain.correct(serial, today) is some(note) {
-    @documents[:note(serial)] = :note(note)
-    issued.push(:note(note))
+  issued
+}
+
+fn Account.correct(edit self, serial: Serial, today: time.Date) -> Note? {
+  proved require @fallen.is_empty() and not @documents.has(:note(serial))
+  claim @is_settled() and @chain.purchases == old @chain.purchases
+  claim @keeps_all_of(old self)
+  claim if result is some(note) {
+    note.serial == serial and @gained([:note(note)], old self) and not (old self).is_settled()
+  } else {
+    identical(self, old self)
   }
 
-  issued
+  claim if result is some(note) { @is_fresh(note) }
+
+  spec before = @chain.notes
+  note = try @chain.correct(serial, today)
+  prove every _, document in @documents {
+    if document is :note(other) {
+      other.follows != serial
+        and other.follows != note.follows
+        and has_answered(@chain.notes, other)
+    }
+  }
+
+  @documents[:note(serial)] = :note(note)
+  note
 }
 
 fn Account.offset_next(edit self) -> Document? {

@@ -35,6 +35,17 @@ pub spec fn holds(accounts: Accounts, record: Record) -> Bool {
     and account.documents.get(record.document.id()) == record.document
 }
 
+// The record is an offset, or a note that the device has just issued.
+pub spec fn is_correction(accounts: Accounts, device: DeviceId, record: Record) -> Bool {
+  match record.document {
+    :slip(_) => false
+    :offset(_) => true
+    :note(note) => note.serial.device == device
+      and accounts.get(record.account) is some(account)
+      and account.is_fresh(note)
+  }
+}
+
 // The list has each record that the accounts have gained since `earlier`, once, and no others.
 spec fn lists_gains(records: [Record], accounts: Accounts, earlier: Accounts) -> Bool {
   every record: Record {
@@ -71,7 +82,9 @@ pub fn Books.post(edit self, records: [Record], today: time.Date) -> Posting {
   }
 
   claim lists_gains(result.added, @accounts, old @accounts)
-  claim every record in result.added { record.document is not :slip(_) or records.has(record) }
+  claim every record in result.added {
+    records.has(record) or is_correction(@accounts, @device, record)
+  }
 
   // A restart relies on this to tell its journal from what the replay issued.
   claim if result.refusal is none and are_new(records, old @accounts) {
@@ -102,7 +115,8 @@ pub fn Books.post(edit self, records: [Record], today: time.Date) -> Posting {
     invariant taken.is_prefix_of(posting.added)
     invariant lists_gains(posting.added, @accounts, old @accounts)
     invariant every record in posting.added {
-      record.document is not :slip(_) or records.has(record)
+      records.has(record)
+        or (not _rest.has(record.account) and is_correction(@accounts, @device, record))
     }
 
     invariant every other, account in @accounts { _rest.has(other) or account.is_settled() }
@@ -174,10 +188,21 @@ fn settle(
     other == id or identical(accounts.get(other), (old accounts).get(other))
   }
 
-  claim every record in result { record.account == id and record.document is not :slip(_) }
+  claim every record in result {
+    record.account == id and is_correction(accounts, serial.device, record)
+  }
 
   edit account = accounts.get(id) else panic("a changed account exists")
-  account.settle(serial, today).map(document => Record { account: id, document })
+  records_of(id, account.settle(serial, today))
+}
+
+fn records_of(id: AccountId, documents: [Document]) -> List<Record> {
+  claim every record: Record {
+    result.count_of(record)
+      == if record.account == id { documents.count_of(record.document) } else { 0 }
+  }
+
+  documents.map(document => Record { account: id, document })
 }
 
 proof fn gains_add_up(

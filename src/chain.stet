@@ -93,6 +93,14 @@ pub fn Chain.correct(edit self, serial: Serial, today: time.Date) -> Note? {
     identical(self, old self)
   }
 
+  claim if result is some(note) {
+    has_answered(@notes, note) and every other: Note {
+      if has_answered(old @notes, other) and other.follows != serial {
+        has_answered(@notes, other) and other.follows != note.follows
+      }
+    }
+  }
+
   amount = @scheme.rebate(@purchases) - @credit()
   if amount == 0 { return none }
 

@@ -3,7 +3,7 @@
 // Each device appends every record that it learns of to a journal, and asks its peers for the part
 // of theirs that it hasn't read. Any request or batch may be lost, late or repeated.
 import time
-import ./books { AccountId, Books, Record, holds }
+import ./books { AccountId, Books, Record, holds, is_correction }
 import ./documents { DeviceId, Slip }
 import ./scheme { Scheme }
 
@@ -36,6 +36,15 @@ pub type Device {
 
 pub spec fn Device.holds(self, record: Record) -> Bool { holds(@books.accounts, record) }
 
+// Since `earlier`, the device has gained only records that it was given, and its own corrections.
+pub spec fn Device.gained_only(self, given: [Record], earlier: Device) -> Bool {
+  every record: Record {
+    if @holds(record) and not earlier.holds(record) {
+      given.has(record) or is_correction(@books.accounts, @books.device, record)
+    }
+  }
+}
+
 pub fn Device.new(id: DeviceId, scheme: Scheme) -> Device {
   claim result.books.device == id and result.books.scheme == scheme
   claim result.disk.journal.is_empty() and result.unsaved.is_empty()
@@ -47,6 +56,8 @@ pub fn Device.new(id: DeviceId, scheme: Scheme) -> Device {
 pub fn Device.enter(edit self, account: AccountId, slip: Slip, today: time.Date) {
   require slip.serial.device == @books.device
   claim if succeeds { @holds(Record { account, document: :slip(slip) }) }
+
+  claim @gained_only([Record { account, document: :slip(slip) }], old self)
 
   // Entering a slip again changes nothing.
   claim if (old self).holds(Record { account, document: :slip(slip) }) {
@@ -72,6 +83,8 @@ pub fn Device.receive(edit self, peer: DeviceId, batch: Batch, today: time.Date)
   claim if succeeds and batch.start <= (old self).cursor(peer) {
     every record in batch.records { @holds(record) }
   }
+
+  claim @gained_only(batch.records, old self)
 
   // A batch that comes again causes nothing.
   claim if every record in batch.records { (old self).holds(record) } {
@@ -99,7 +112,8 @@ pub fn Device.crash(edit self, written: Size, today: time.Date) {
   require written <= @unsaved.size
   claim @disk.journal == old @disk.journal + (old @unsaved)[..written]
   claim every record in @disk.journal { @holds(record) }
-  claim every record in @unsaved { record.document is not :slip(_) }
+  claim every record in @unsaved { is_correction(@books.accounts, @books.device, record) }
+  claim @gained_only([], old self)
 
   @disk.journal.extend(@unsaved[..written])
   @books = Books.new(@books.device, @books.scheme)
@@ -107,7 +121,14 @@ pub fn Device.crash(edit self, written: Size, today: time.Date) {
 
   var replayed = @books.post(@disk.journal, today)
   if replayed.refusal is not none { panic("the journal holds only records that were accepted") }
+  spec added = replayed.added
   @unsaved = replayed.added.split_off(@disk.journal.size)
+  prove added == @disk.journal + @unsaved
+  prove every record: Record {
+    added.count_of(record) == @disk.journal.count_of(record) + @unsaved.count_of(record)
+  }
+
+  prove every record in @unsaved { not @disk.journal.has(record) }
 }
 
 fn Device.cursor(self, peer: DeviceId) -> Size { @cursors.get(peer) else 0 }
