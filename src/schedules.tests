@@ -1,7 +1,8 @@
 // Runs three devices under schedules that are chosen to do harm, and not to be realistic.
+import time
 import ./books { AccountId, Record }
-import ./device { Batch, Device }
 import ./documents { Kind, Slip }
+import ./fleet { Fleet }
 import ./model { expect_reconciled, standard_slabs }
 import ./samples { Rung, april, day, order, returned, rising_slabs, scheme_of, serial }
 import ./scheme { Rate, Slab }
@@ -25,22 +26,26 @@ type Step =
   | crash(Who, written: u8)
   | set_clock(Day)  // It can go backward.
 
-fn three_devices(slabs: [Slab]) -> List<Device> {
-  List.filled_by(3, id => Device.new(id, scheme_of(slabs)))
+// The stretch of `from`'s journal that it would send if `to` asked now.
+fn stretch(fleet: Fleet, from: Who, to: Who) -> (Size, Size) {
+  batch = fleet.devices[from].answer(fleet.devices[to].request(from))
+  (batch.start, batch.start + batch.records.size)
 }
 
-fn pull(edit devices: List<Device>, from: Int, to: Int) {
-  batch = devices[from].answer(devices[to].request(from))
-  devices[to].receive(from, batch, day(1))
-  devices[to].save()
+fn pull(edit fleet: Fleet, from: Who, to: Who, today: time.Date = day(1)) {
+  (start, end) = stretch(fleet, from, to)
+  fleet.deliver(from, to, start, end, today)
+  fleet.save(to)
 }
 
-fn journal_sizes(devices: [Device]) -> List<Int> { devices.map(device => device.disk.journal.size) }
+fn journal_sizes(fleet: Fleet) -> List<Int> {
+  fleet.devices.map(device => device.disk.journal.size)
+}
 
-fn expect_agreement(devices: [Device], slips: [(AccountId, Slip)], slabs: [Slab]) {
-  for device in devices {
+fn expect_agreement(fleet: Fleet, slips: [(AccountId, Slip)], slabs: [Slab]) {
+  for device in fleet.devices {
     expect_reconciled(device.disk.journal, slips, slabs)
-    expect Set.of(device.disk.journal) == Set.of(devices[0].disk.journal)
+    expect Set.of(device.disk.journal) == Set.of(fleet.devices[0].disk.journal)
   }
 }
 
@@ -49,51 +54,53 @@ test "whatever happens first, devices that stay in touch settle exactly and then
   drawn: List<(Rung, Rate)>,
 ) {
   slabs = each(standard_slabs, rising_slabs(drawn))
-  var devices = three_devices(slabs), today = day(1)
-  var slips = List<(AccountId, Slip)>(), sent = List<(Who, Who, Batch)>(), issued = Set<Record>()
+  var fleet = Fleet.new(3, scheme_of(slabs)), today = day(1)
+  var slips = List<(AccountId, Slip)>()
+  var sent = List<(Who, Who, (Size, Size))>()
+  var issued = Set<Record>()
   for step in rounds.flat_map(steps => steps) {
     match step {
       :enter(who, is_second_shop, kind, load) => {
         account = april(if is_second_shop { 1 } else { 0 })
         slip = Slip { serial: serial(who, slips.size), date: today, kind, price: load.price }
-        devices[who].enter(account, slip, today)
+        fleet.enter(account, slip, today)
         slips.push((account, slip))
       }
-      :send(from, to) => sent.push((from, to, devices[from].answer(devices[to].request(from))))
+      :send(from, to) => sent.push((from, to, stretch(fleet, from, to)))
       :deliver(which) => if not sent.is_empty() {
-        (from, to, batch) = sent[sent.size - 1 - Int(which) % sent.size]
-        devices[to].receive(from, batch, today)
+        (from, to, (start, end)) = sent[sent.size - 1 - Int(which) % sent.size]
+        fleet.deliver(from, to, start, end, today)
       }
-      :save(who) => devices[who].save()
+      :save(who) => fleet.save(who)
       :crash(who, written) => {
-        devices[who].crash(Int(written) % (devices[who].unsaved.size + 1), today)
+        fleet.crash(who, Int(written) % (fleet.devices[who].unsaved.size + 1), today)
       }
       :set_clock(number) => today = day(number)
     }
 
-    for device in devices { issued.extend(device.disk.journal) }
+    for device in fleet.devices { issued.extend(device.disk.journal) }
   }
 
-  for (account, slip) in slips { devices[slip.serial.device].enter(account, slip, today) }
+  for (account, slip) in slips { fleet.enter(account, slip, today) }
 
-  for edit device in devices { device.save() }
+  for id in 0..3 { fleet.save(id) }
 
   // Going one way round a ring keeps each device a step behind the next, which is where a rule
   // that answers corrections with corrections would never end.
   for _ in 0..8 {
-    for from in reverse 0..3 { pull(edit devices, from, (from + 1) % 3) }
+    for from in reverse 0..3 { pull(edit fleet, from, (from + 1) % 3) }
   }
 
-  expect_agreement(devices, slips, slabs)
-  expect Set.of(devices[0].disk.journal).has_all(issued)
+  expect_agreement(fleet, slips, slabs)
+  expect Set.of(fleet.devices[0].disk.journal).has_all(issued)
 
-  sizes = journal_sizes(devices)
-  for edit device in devices { device.crash(0, day(30)) }
+  sizes = journal_sizes(fleet)
+  for id in 0..3 { fleet.crash(id, 0, day(30)) }
   for from in 0..3 {
-    for to in 0..3 { pull(edit devices, from, to) }
+    for to in 0..3 { pull(edit fleet, from, to) }
   }
 
-  expect journal_sizes(devices) == sizes
+  expect journal_sizes(fleet) == sizes
 }
 
 // Every merge that changes anything adds to a journal, so if the search ends, no order of merges
@@ -104,28 +111,29 @@ test "every order of merges comes to an end, with the right credit" {
     [order(0, 1, 30_000_00), order(1, 1, 25_000_00), returned(2, 1, 10_000_00)],
     [order(0, 1, 15_000_00), order(1, 1, 15_000_00), returned(2, 1, 10_000_00)],
   )
-  var start = three_devices(standard_slabs)
+  var start = Fleet.new(3, scheme_of(standard_slabs))
   for id, slip in slips {
-    start[id].enter(april(0), slip, day(1))
-    start[id].save()
+    start.enter(april(0), slip, day(1))
+    start.save(id)
   }
 
-  var pending: List<List<Device>> = [start], seen = Set<Text>()
-  while pending.pop() is some(devices) {
+  var pending: List<Fleet> = [start], seen = Set<Text>()
+  while pending.pop() is some(fleet) {
     var is_final = true
     for (from, to) in [(0, 1), (0, 2), (1, 0), (1, 2), (2, 0), (2, 1)] {
-      var next = copy devices
+      var next = copy fleet
       pull(edit next, from, to)
-      if journal_sizes(next) == journal_sizes(devices) { continue }
+      if journal_sizes(next) == journal_sizes(fleet) { continue }
 
       is_final = false
-      expect next[to].disk.journal.size <= 30
-      contents = next.map(device => device.disk.journal.map(record => "{record.document}").sorted())
+      expect next.devices[to].disk.journal.size <= 30
+      contents =
+        next.devices.map(device => device.disk.journal.map(record => "{record.document}").sorted())
       if seen.add("{contents}") { pending.push(next) }
     }
 
     if is_final {
-      expect_agreement(devices, slips.map(slip => (april(0), slip)), standard_slabs)
+      expect_agreement(fleet, slips.map(slip => (april(0), slip)), standard_slabs)
     }
   }
 }
