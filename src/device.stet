@@ -81,7 +81,8 @@ pub fn Device.answer(self, request: Request) -> Batch {
 
 pub fn Device.receive(edit self, peer: DeviceId, batch: Batch, today: time.Date) {
   claim if succeeds and batch.start <= (old self).cursor(peer) {
-    every record in batch.records { @holds(record) }
+    @cursor(peer) >= batch.start + batch.records.size
+      and every record in batch.records { @holds(record) }
   }
 
   claim @gained_only(batch.records, old self)

@@ -14,6 +14,9 @@ pub type Fleet {
 }
   claim every id, device in @devices { device.books.device == id }
   claim all_genuine(@devices, @entered)
+  claim every device in @devices {
+    every peer, source in @devices { has_skipped_nothing(device, peer, source.disk.journal) }
+  }
 
 // A slip was really entered, and a note has been saved by its issuer, unless that's the holder.
 spec fn is_genuine(devices: [Device], entered: [Record], holder: Int, record: Record) -> Bool {
@@ -32,6 +35,17 @@ spec fn all_genuine(devices: [Device], entered: [Record]) -> Bool {
       if device.holds(record) { is_genuine(devices, entered, id, record) }
     }
   }
+}
+
+// The device holds all of a peer's journal before the place that it asks from, and has saved all
+// before the place that it would ask from after a crash.
+spec fn has_skipped_nothing(device: Device, peer: Size, journal: [Record]) -> Bool {
+  read = device.request(peer).start
+  saved = device.disk.cursors.get(peer) else 0
+  read <= journal.size
+    and saved <= journal.size
+    and (every at in 0..read { device.holds(journal[at]) })
+    and (every at in 0..saved { device.disk.journal.has(journal[at]) })
 }
 
 pub fn Fleet.new(size: Size, scheme: Scheme) -> Fleet {
@@ -77,4 +91,19 @@ pub proof fn a_number_names_one_note(
   require first.document is :note(_)
 
   claim first == second
+}
+
+// Everything is saved, and no request would get any records.
+spec fn is_quiet(fleet: Fleet) -> Bool {
+  every id, device in fleet.devices {
+    device.unsaved.is_empty() and every peer, source in fleet.devices {
+      peer == id or device.request(peer).start == source.disk.journal.size
+    }
+  }
+}
+
+pub proof fn quiet_devices_agree(fleet: Fleet, one: DeviceId, other: DeviceId, record: Record) {
+  require one < fleet.devices.size, other < fleet.devices.size, is_quiet(fleet)
+
+  claim fleet.devices[one].holds(record) == fleet.devices[other].holds(record)
 }
