@@ -68,7 +68,7 @@ proof fn chains_match_up_to(first: Account, second: Account, size: Size) {
   }
 }
 
-proof fn covered_twice(notes: [Note], first: Note, second: Note, slip: Slip) {
+pub proof fn covered_twice(notes: [Note], first: Note, second: Note, slip: Slip) {
   require notes.has(first), notes.has(second), first != second
 
   claim times_covered(notes, slip) >= first.covers.count_of(slip) + second.covers.count_of(slip)
