@@ -5,7 +5,11 @@
 import time
 import ./books { AccountId, Record }
 import ./device { Batch, Device }
-import ./documents { DeviceId, Slip }
+import ./documents { DeviceId, Note, Slip }
+import ./lineage {
+  depth_carries_over, is_only_try, is_within, most_notes, note_count, notes_fit_in_a_tree,
+}
+import ./restraint { is_restrained, slips_for, stays_restrained }
 import ./scheme { Scheme }
 
 pub type Fleet {
@@ -17,6 +21,7 @@ pub type Fleet {
   claim every device in @devices {
     every peer, source in @devices { has_skipped_nothing(device, peer, source.disk.journal) }
   }
+  claim every device in @devices { is_restrained(device, @entered) }
 
 // A slip was really entered, and a note has been saved by its issuer, unless that's the holder.
 spec fn is_genuine(devices: [Device], entered: [Record], holder: Int, record: Record) -> Bool {
@@ -53,6 +58,10 @@ pub fn Fleet.new(size: Size, scheme: Scheme) -> Fleet {
 }
 
 pub fn Fleet.enter(edit self, account: AccountId, slip: Slip, today: time.Date) {
+  claim every id, device in @devices { is_restrained(device, @entered) } by {
+    stays_restrained((old @devices)[id], device, old @entered, @entered)
+  }
+
   @entered.push_unique(Record { account, document: :slip(slip) })
   @devices[slip.serial.device].enter(account, slip, today)
 }
@@ -67,14 +76,50 @@ pub fn Fleet.deliver(
   end: Size,
   today: time.Date,
 ) {
+  require from < @devices.size, to < @devices.size
+
   batch = Batch { start, records: copy @devices[from].disk.journal[start..end] }
-  @devices[to].receive(from, batch, today)
+  prove every record in batch.records { is_fit_for(@devices[to], @entered, record) } by {
+    prove @devices[from].disk.journal.count_of(record) > 0
+    prove is_genuine(@devices, @entered, from, record)
+    if record.document is :note(note) { issuer_holds(self, from, record.account, note) }
+  }
+
+  receive(edit @devices[to], from, batch, today, proof_only(@entered))
+}
+
+// A slip has been entered, and a note in the device's own name is one that it already holds.
+spec fn is_fit_for(device: Device, entered: [Record], record: Record) -> Bool {
+  match record.document {
+    :slip(_) => entered.has(record)
+    :note(note) => note.serial.device != device.books.device or device.holds(record)
+    :offset(_) => true
+  }
+}
+
+fn receive(
+  edit device: Device,
+  from: DeviceId,
+  batch: Batch,
+  today: time.Date,
+  entered: ProofOnly<[Record]>,
+) {
+  proved require is_restrained(device, entered)
+  proved require every record: Record {
+    if device.holds(record) { is_fit_for(device, entered, record) }
+  }
+
+  proved require every record in batch.records { is_fit_for(device, entered, record) }
+  claim is_restrained(device, entered) by { stays_restrained(old device, device, entered, entered) }
+
+  device.receive(from, batch, today)
 }
 
 pub fn Fleet.save(edit self, id: DeviceId) { @devices[id].save() }
 
 pub fn Fleet.crash(edit self, id: DeviceId, written: Size, today: time.Date) {
   @devices[id].crash(written, today)
+  proof stays_restrained((old @devices)[id], @devices[id], @entered, @entered)
 }
 
 // No crash makes a device give a different note the number of one that it has shared.
@@ -106,4 +151,66 @@ pub proof fn quiet_devices_agree(fleet: Fleet, one: DeviceId, other: DeviceId, r
   require one < fleet.devices.size, other < fleet.devices.size, is_quiet(fleet)
 
   claim fleet.devices[one].holds(record) == fleet.devices[other].holds(record)
+}
+
+// However long the schedule, only a new slip raises the limit on an account's notes. Each note has
+// at most one offset, so corrections stop when the slips do.
+pub proof fn notes_are_finite(fleet: Fleet, holder: DeviceId, id: AccountId) {
+  require holder < fleet.devices.size, fleet.devices[holder].books.accounts.has(id)
+
+  claim note_count(fleet.devices[holder].books.accounts[id])
+    <= most_notes(fleet.devices.size, slips_for(fleet.entered, id).size)
+
+  account = fleet.devices[holder].books.accounts[id]
+  depth = slips_for(fleet.entered, id).size
+  prove every note: Note {
+    if account.holds_note(note) {
+      note.serial.device < fleet.devices.size
+        and is_only_try(account, note)
+        and is_within(account, note, depth)
+    }
+  } by {
+    issuer_holds(fleet, holder, id, note)
+    source = fleet.devices[note.serial.device].books.accounts[id]
+    prove is_only_try(source, note) and is_within(source, note, depth)
+    prove every other: Note {
+      if account.holds_note(other) and other.serial.device == note.serial.device {
+        source.holds_note(other)
+      }
+    } by {
+      issuer_holds(fleet, holder, id, other)
+    }
+
+    prove every other: Note {
+      if account.holds_note(other) and source.documents.has(:note(other.serial)) {
+        source.holds_note(other)
+      }
+    } by {
+      a_number_names_one_note(
+        fleet,
+        holder,
+        note.serial.device,
+        Record { account: id, document: :note(other) },
+        Record { account: id, document: source.documents[:note(other.serial)] },
+      )
+    }
+
+    depth_carries_over(source, account, note, depth, depth)
+  }
+
+  notes_fit_in_a_tree(account, fleet.devices.size, depth)
+}
+
+proof fn issuer_holds(fleet: Fleet, holder: DeviceId, id: AccountId, note: Note) {
+  require holder < fleet.devices.size
+  require fleet.devices[holder].holds(Record { account: id, document: :note(note) })
+
+  claim note.serial.device < fleet.devices.size
+    and fleet.devices[note.serial.device].holds(Record { account: id, document: :note(note) })
+
+  record = Record { account: id, document: :note(note) }
+  prove is_genuine(fleet.devices, fleet.entered, holder, record)
+  if note.serial.device != holder {
+    prove fleet.devices[note.serial.device].disk.journal.count_of(record) > 0
+  }
 }
