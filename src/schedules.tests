@@ -103,37 +103,89 @@ test "whatever happens first, devices that stay in touch settle exactly and then
   expect journal_sizes(fleet) == sizes
 }
 
-// Every merge that changes anything adds to a journal, so if the search ends, no order of merges
-// can keep corrections coming.
-test "every order of merges comes to an end, with the right credit" {
+// The fleets that one merge can lead to, if it changes anything, on any of these dates.
+fn after_one_merge(fleet: Fleet, dates: fn(Who) -> List<Int>) -> List<Fleet> {
+  var fleets = List<Fleet>()
+  for to in 0..fleet.devices.size {
+    for from in 0..fleet.devices.size {
+      if from == to { continue }
+
+      for date in dates(to) {
+        var next = copy fleet
+        pull(edit next, from, to, day(date))
+        if journal_sizes(next) != journal_sizes(fleet) { fleets.push(next) }
+      }
+    }
+  }
+
+  fleets
+}
+
+// Tries every order of merges, with the `late` slips entered in turn at every point among them.
+// `dates` gives the days that a device's clock may show at each step. Every step adds to a journal,
+// so if the search ends, no order can keep corrections coming.
+fn search(devices: Size, early: [Slip], late: [Slip], dates: fn(Who) -> List<Int>) {
+  var start = Fleet.new(devices, scheme_of(standard_slabs))
+  for slip in early { enter(edit start, slip, dates(slip.serial.device)[0]) }
+
+  slips = copy early + late
+  var pending: List<Fleet> = [start], seen = Set<List<List<Text>>>()
+  while pending.pop() is some(fleet) {
+    var following = after_one_merge(fleet, dates)
+    if slips.get(fleet.entered.size) is some(slip) {
+      for date in dates(slip.serial.device) {
+        var next = copy fleet
+        enter(edit next, slip, date)
+        following.push(next)
+      }
+    }
+
+    if following.is_empty() {
+      expect_agreement(fleet, slips.map(slip => (april(0), slip)), standard_slabs)
+    }
+
+    for next in take following {
+      expect journal_sizes(next).all(size => size <= 30)
+      contents =
+        next.devices.map(device => device.disk.journal.map(record => "{record.document}").sorted())
+      if seen.add(contents) { pending.push(next) }
+    }
+  }
+}
+
+fn enter(edit fleet: Fleet, slip: Slip, date: Int) {
+  fleet.enter(april(0), slip, day(date))
+  fleet.save(slip.serial.device)
+}
+
+test "every order of merges comes to an end with the right credit, even if the clocks differ" {
   slips = each(
     [order(0, 1, 30_000_00), order(1, 1, 30_000_00), order(2, 1, 50_000_00)],
     [order(0, 1, 30_000_00), order(1, 1, 25_000_00), returned(2, 1, 10_000_00)],
     [order(0, 1, 15_000_00), order(1, 1, 15_000_00), returned(2, 1, 10_000_00)],
   )
-  var start = Fleet.new(3, scheme_of(standard_slabs))
-  for id, slip in slips {
-    start.enter(april(0), slip, day(1))
-    start.save(id)
-  }
+  clocks = each([1, 1, 1], [3, 2, 1], [2, 1, 2])
+  search(3, slips, [], who => [clocks[who]])
+}
 
-  var pending: List<Fleet> = [start], seen = Set<Text>()
-  while pending.pop() is some(fleet) {
-    var is_final = true
-    for (from, to) in [(0, 1), (0, 2), (1, 0), (1, 2), (2, 0), (2, 1)] {
-      var next = copy fleet
-      pull(edit next, from, to)
-      if journal_sizes(next) == journal_sizes(fleet) { continue }
+test "so does every order for two devices that go on trading, with clocks that jump both ways" {
+  slips = [
+    order(0, 1, 30_000_00),
+    order(1, 1, 25_000_00),
+    returned(0, 2, 10_000_00),
+    order(1, 2, 55_000_00),
+  ]
+  search(2, [], slips, _ => [1, 2])
+}
 
-      is_final = false
-      expect next.devices[to].disk.journal.size <= 30
-      contents =
-        next.devices.map(device => device.disk.journal.map(record => "{record.document}").sorted())
-      if seen.add("{contents}") { pending.push(next) }
-    }
-
-    if is_final {
-      expect_agreement(fleet, slips.map(slip => (april(0), slip)), standard_slabs)
-    }
-  }
+test "so does every order for three devices with two slips each" {
+  slips = [
+    order(0, 1, 30_000_00),
+    order(1, 1, 25_000_00),
+    order(2, 1, 55_000_00),
+    returned(0, 2, 10_000_00),
+    returned(1, 2, 1),
+    order(2, 2, 5_000_00),
+  ]
+  search(3, slips, [], who => [3 - who])
 }
