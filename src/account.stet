@@ -192,7 +192,6 @@ fn Account.correct(edit self, serial: Serial, today: time.Date) -> Note? {
 
   claim if result is some(note) { @is_fresh(note) }
 
-  spec before = @chain.notes
   note = try @chain.correct(serial, today)
   prove every _, document in @documents {
     if document is :note(other) {

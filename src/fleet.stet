@@ -58,6 +58,10 @@ pub fn Fleet.new(size: Size, scheme: Scheme) -> Fleet {
 }
 
 pub fn Fleet.enter(edit self, account: AccountId, slip: Slip, today: time.Date) {
+  claim if succeeds {
+    @devices[slip.serial.device].holds(Record { account, document: :slip(slip) })
+  }
+
   claim every id, device in @devices { is_restrained(device, @entered) } by {
     stays_restrained((old @devices)[id], device, old @entered, @entered)
   }

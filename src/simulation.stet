@@ -84,9 +84,10 @@ type World {
   mishaps: Mishaps = Mishaps {},
 }
   claim every node in @nodes { node.device.books.scheme == @plan.scheme }
-  claim every method { @plan == old @plan }
+  claim every method { @plan == old @plan and @nodes.size == old @nodes.size }
 
 pub fn run(plan: Plan) -> Outcome {
+  claim if succeeds { result.devices.size == plan.devices }
   claim if succeeds {
     every device in result.devices { device.books.scheme == plan.scheme }
   }
