@@ -2,8 +2,10 @@
 import system { FakeLog, FakeStdout }
 import server/scenarios { run_command, start_command }
 import ./model { rebate_due, standard_slabs }
+import ./network { Traffic }
 import ./samples { Rung, rising_slabs }
 import ./scheme { Rate }
+import ./simulation { Mishaps }
 
 fn with_tool(scene: fn()) { scenarios.run(main, autostart: false, scene) }
 
@@ -71,6 +73,40 @@ test "any slabs give the rebate that they promise, through crashes too" (
     totals = add_up(result.stdout)
     expect result.exit_code == 0 and not totals.is_empty()
     for (_, purchases, credit) in totals { expect credit == rebate_due(slabs, purchases) }
+  })
+}
+
+test "every option reaches the simulation, and the summary reports that run" with scenarios {
+  outcome = simulation.run(Plan {
+    seed: 9,
+    devices: 5,
+    shops: 2,
+    scheme: Scheme.standard(),
+    start: time.Date { year: 2027, month: 1, day: 20 },
+    closing: time.Date { year: 2027, month: 2, day: 9 },
+    faults: Faults { loss: 15, delays: 25, repeats: 35 },
+    offline: 45,
+    crashes: 55,
+  })
+
+  Traffic { sent, lost, delayed, repeated } = outcome.traffic
+  Mishaps { offline_days, crashes, slips_entered_again } = outcome.mishaps
+
+  with_tool(() => {
+    trade = "--seed 9 --devices 5 --shops 2 --start 2027-01-20 --days 20"
+    result = run_command("{trade} --loss 15 --delays 25 --repeats 35 --offline 45 --crashes 55")
+    expect result.stdout.lines().last_items(4) == [
+      "Slips: {outcome.visits.size} taken, {slips_entered_again} entered again",
+      "Messages: {sent} sent, {lost} lost, {delayed} late, {repeated} repeated",
+      "Devices: {offline_days} days offline, {crashes} crashes",
+      "Every device holds these same documents, and the purchases match the shops' real trade.",
+    ]
+    expect add_up(result.stdout).map(((title, _, _)) => title) == [
+      "Shop 1, 2027-01, in rupees",
+      "Shop 1, 2027-02, in rupees",
+      "Shop 2, 2027-01, in rupees",
+      "Shop 2, 2027-02, in rupees",
+    ]
   })
 }
 

@@ -121,10 +121,19 @@ fn World.new(plan: Plan) -> World {
 }
 
 fn World.run_day(edit self, visits: [Visit]) {
+  // A repeat leaves no trace on a device, so no test could tell if one were only counted.
+  claim if succeeds {
+    Device.enter.calls.size
+      == visits.size + @mishaps.slips_entered_again - old @mishaps.slips_entered_again
+  }
+
   @choose_faults()
 
   @stage = 0
-  for visit in visits {
+  for at, visit in visits {
+    invariant Device.enter.calls.size
+      == at + @mishaps.slips_entered_again - old @mishaps.slips_entered_again
+
     @enter(visit)
     if happens(edit @rng, @plan.faults.repeats) {
       @mishaps.slips_entered_again += 1
@@ -157,8 +166,15 @@ fn World.choose_faults(edit self) {
 
 // After a crash the salesperson can't tell whether the slip was saved, and so enters it again.
 fn World.enter(edit self, visit: Visit) {
+  claim if succeeds {
+    Device.enter.calls.size == 1 + @mishaps.slips_entered_again - old @mishaps.slips_entered_again
+  }
+
   id = visit.slip.serial.device
   loop {
+    invariant Device.enter.calls.size
+      == @mishaps.slips_entered_again - old @mishaps.slips_entered_again
+
     @nodes[id].device.enter(visit.account, visit.slip, @today)
     if @save(id) is :saved { return }
     @mishaps.slips_entered_again += 1

@@ -71,8 +71,8 @@ test "a device that works alone never has to offset a note, even if it keeps cra
 }
 
 // Two devices, each with a slip that the other lacks.
-fn strangers() -> World {
-  var world = World.new(calm(1, 2))
+fn strangers(plan: Plan = calm(1, 2)) -> World {
+  var world = World.new(plan)
   for id in 0..2 {
     world.enter(Visit { account: april(0), slip: order(id, 1, 500) })
   }
@@ -122,6 +122,57 @@ test "a device learns of nobody else's documents on a day that's counted as offl
   }
 
   expect world.mishaps.offline_days == days_away
+}
+
+test "a crash can lose any tail of what's being saved" {
+  var kept = Set<Int>()
+  for seed in 0..30 {
+    var world = World.new(calm(seed, 1))
+    for number in 1..=2 {
+      world.nodes[0].device.enter(april(0), order(0, number, 500), day(1))
+    }
+
+    world.nodes[0].crash_stage = 0
+    expect world.save(0) == :crashed and world.mishaps.crashes == 1
+    kept.extend(world.journal_sizes())
+  }
+
+  expect kept == Set.of([0, 1, 2])
+}
+
+test "a device crashes in a merge, if that's its first save since the crash came due" {
+  var world = strangers(Plan { ..calm(each(0..20), 2), crashes: 100 })
+  var foreseen = copy world
+  foreseen.choose_faults()
+
+  // There's nothing to save after the first round.
+  world.run_day([])
+  expect world.mishaps.crashes == foreseen.nodes.count(node => node.crash_stage is some(0..=1))
+}
+
+test "the faults stop for the reconciliation, which waits for every late message" {
+  var world = strangers(Plan { ..calm(1, 2), faults: Faults { delays: 100 } })
+  for _ in 0..10 { world.ask(0, 1) }
+  world.nodes[0].is_offline = true
+  world.nodes[1].crash_stage = 0
+
+  world.reconcile()
+  expect world.journal_sizes() == [2, 2] and world.network.is_empty()
+  expect world.mishaps.crashes == 0 and world.network.traffic.delayed == 10
+}
+
+test "trade stops before the closing day, and no note is dated before its slips or after that" (
+  seed: Int,
+) {
+  plan = Plan { ..calm(seed, 3), offline: 50, crashes: 30 }
+  for record in run(plan).devices[0].disk.journal {
+    match record.document {
+      :slip(slip) => expect plan.start <= slip.date and slip.date < plan.closing
+      :note(note) =>
+        expect note.date <= plan.closing and note.covers.all(slip => slip.date <= note.date)
+      :offset(_) => {}
+    }
+  }
 }
 
 test "the closing check notices a device that's ahead, and a slip that no device has" {
