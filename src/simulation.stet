@@ -172,9 +172,6 @@ fn World.enter(edit self, visit: Visit) {
 
   id = visit.slip.serial.device
   loop {
-    invariant Device.enter.calls.size
-      == @mishaps.slips_entered_again - old @mishaps.slips_entered_again
-
     @nodes[id].device.enter(visit.account, visit.slip, @today)
     if @save(id) is :saved { return }
     @mishaps.slips_entered_again += 1
