@@ -37,27 +37,67 @@ for a bad option and 3 if the output can't be written.
   (src/device.stet). They trust each other not to lie, and their disks to keep what was saved.
 
 ## What's proved
-These hold for any documents in any order, provided that the call returns and doesn't panic.
+These hold provided that the call returns and doesn't panic. The numbers are the rules in NOTES.md.
+
+**Of one device,** for any documents in any order:
 - The rebate is the best rate reached, on the whole month, rounded down to a paisa. It's never
-  negative, never more than the purchases, and never less for buying more.
-- After every step, in each of a device's accounts, the notes and offsets add up to exactly the
-  rebate due on the slips in that account.
-- Of an account's notes that aren't offset, no two follow the same note or cover the same slip.
-- A document in an account is never altered or removed as others are added. A device's saved
-  journal only grows, even in a crash, and a device answers its peers only from that journal.
-- Documents that a device already holds are accepted again, and cause no new ones.
+  negative, never more than the purchases, and never less for buying more (6).
+- After every step, in each account, the notes and offsets add up to exactly the rebate due on that
+  account's slips, under the scheme that the device started with (1).
+- Of an account's notes that aren't offset, no two follow the same note or cover the same slip. The
+  one that stands beats each of its rivals by date, then slips, then device. Two accounts that have
+  the same notes let the same ones stand, and offset the rest (3, src/agreement.stet).
+- A document in an account is never altered or removed as others are added. The saved journal only
+  grows, even in a crash, and a device answers its peers only from that journal (2).
+- The journal, with what's still to be saved, has each document of the accounts once, and no others.
+  After a crash, the accounts hold the whole journal, and nothing else but the corrections that the
+  restart issued (2, 5).
+- Documents that a device already holds are accepted again, and cause no new ones (4, 5).
+
+**Of any number of devices,** whatever the order of their slips, batches, saves and crashes, and
+whatever their clocks say (src/fleet.stet):
+- A device holds only slips that were entered. It holds another device's note only once that device
+  has saved it, and within a shop's month, no two devices hold different notes with one number (2).
+- A device never skips a record of a peer's journal. When all have saved and none has anything left
+  to read, they all hold the same documents (1, 5).
+- With D devices and S slips for a shop's month, a device never holds more than D + D² + … + D^S
+  notes for it, each with at most one offset (4). That shows that corrections stop, but not how
+  soon.
+
+**Of the command:**
+- Every device uses the slabs that were read from the options.
+- Statements are printed only after the closing check has found that all the devices hold the same
+  documents. Once the options are accepted, the exit code is 0 if printing succeeded, 3 if it failed,
+  and 1 if the run didn't get that far.
+- Each slip that the summary counts as entered again really was.
+
+## Where the proofs stop
+- The proofs about many devices are of a Fleet, which calls the real devices and delivers any stretch
+  of a saved journal. The command's simulation makes the same calls, but isn't proved to be a Fleet.
+  Nothing covers a device that lies, or a disk that loses what was saved.
+- A refusal leaves all of those claims true. That devices accept each other's new documents, and so
+  do get to the end of each other's journals, is only tested.
+- The claims share a few small functions with the code, which say what a document's number is and
+  what it adds to the totals, such as that a return subtracts its price. Those are only tested.
+
+## What's checked as it runs
+- A restart panics if its own journal is refused, so it never carries on with a part of it. That
+  this doesn't happen is only tested. The same goes for issuing a note whose number is already in
+  its account.
+- Before a run prints, it checks that the devices agree and that their purchases match the simulated
+  trade.
 
 ## What's only tested
-- That devices come to hold the same documents, never refuse each other's, and all stop correcting.
-  The tests try generated schedules with crashes, and every order of merges for three devices with
-  a slip each.
-- That the journal holds just what the accounts do, so that a restart loses nothing that was saved.
-- What each kind of document adds to the totals above, such as that a return subtracts its price.
-- The simulation, the options and the printed statements, whose rows the tests add up again.
+- That devices reconcile in a few rounds, on the documents that a plain model expects. The tests try
+  generated schedules with crashes and generated slabs. They also try every order of merges for some
+  small cases: three devices with up to two slips each and clocks that differ, and two that take four
+  slips between their merges, with clocks that jump both ways.
+- The rest of the simulation: that an offline device neither asks, answers nor hears, that a crash
+  can cut a save anywhere, and that the network loses, delays and repeats messages.
+- Reading the options, the default slabs, the check of the purchases against the trade, and the
+  printed statements, whose rows the tests add up again.
 
-Each run also checks, before it prints, that the devices agree and that their purchases match the
-simulated trade.
-
+## Size
 A month of 1,000 shops on 10 devices takes about a second. A year of 500 shops takes about 20
 seconds and 1 GB, since every device keeps every record and replays them all after a crash. The
 sizes have no limit, and a run that doesn't fit in memory exits with 102.
