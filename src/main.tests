@@ -110,6 +110,15 @@ test "every option reaches the simulation, and the summary reports that run" wit
   })
 }
 
+test "with --crashes 100, a busy device crashes every day, even if it has nobody to merge with"
+    with scenarios {
+  devices = each("--devices 1 --days 20", "--devices 2 --days 10 --offline 100")
+  with_tool(() => {
+    result = run_command("{devices} --shops 100 --crashes 100")
+    expect result.exit_code == 0 and result.stdout.contains(" offline, 20 crashes")
+  })
+}
+
 test "a seed repeats its run" with scenarios {
   with_tool(() => {
     expect run_command("--seed 7") == run_command("--seed 7")
