@@ -70,6 +70,53 @@ test "a device that works alone never has to offset a note, even if it keeps cra
   expect outcome.devices[0].disk.journal.all(record => record.document is not :offset(_))
 }
 
+test "at 100 percent, each device crashes once a day, whatever else happens to it" (
+  seed: Int,
+  devices: Few,
+  faults: Faults,
+  offline: Percent,
+) {
+  plan = Plan { ..calm(seed, devices), faults, offline, crashes: 100 }
+  expect run(plan).mishaps.crashes == devices * time.days_between(plan.start, plan.closing)
+}
+
+// The margin is over six standard deviations, even for offline days, which come in spells.
+fn is_about(percent: Percent, count: Int, chances: Int) -> Bool {
+  (count - chances * percent / 100).abs() <= 6 * chances.isqrt()
+}
+
+test "each fault strikes as often as its option says, whatever the others are" (
+  seed: Int,
+  faults: Faults,
+  offline: Percent,
+  crashes: Percent,
+) {
+  // Each device enters the same slip every day, so that a long run stays cheap.
+  var world = World.new(Plan { ..calm(seed, 3), faults, offline, crashes })
+  visits = List.filled_by(3, id => Visit { account: april(0), slip: order(id, 1, 500) })
+  days = 1_000
+  for _ in 0..days { world.run_day(visits) }
+
+  expect is_about(offline, world.mishaps.offline_days, 3 * days)
+  expect is_about(crashes, world.mishaps.crashes, 3 * days)
+  expect is_about(faults.repeats, world.mishaps.slips_entered_again, 3 * days)
+
+  Traffic { sent, lost, delayed, repeated } = world.network.traffic
+  expect is_about(faults.loss, lost, sent)
+  expect is_about(faults.delays, delayed, sent - lost)
+  expect is_about(faults.repeats, repeated, sent - lost)
+}
+
+test "messages are late by up to four days" {
+  var world = World.new(Plan { ..calm(1, 2), faults: Faults { delays: 100 }, offline: 100 })
+  for _ in 0..100 { world.ask(0, 1) }
+
+  for _ in 0..4 { world.run_day([]) }
+  expect not world.network.is_empty()
+  world.end_round()
+  expect world.network.is_empty()
+}
+
 // Two devices, each with a slip that the other lacks.
 fn strangers(plan: Plan = calm(1, 2)) -> World {
   var world = World.new(plan)
