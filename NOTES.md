@@ -23,6 +23,7 @@
 - A note counts as issued once it's saved. One that a crash catches before then was never shared.
 - A device may see a return before its order. Nothing is due while the purchases that it knows of are below zero.
 - A higher slab needs a higher rate, and rates run from 0% to 100% with at most two decimals.
+- A device crashes at most once a day. The crash comes due at a random point and cuts the next save. If no save follows that day, the device restarts from its disk as the day ends.
 - The faults stop after the last day of trade. The devices reconcile on the next day, and any notes from that bear its date.
 - A seed gives the same orders and returns whatever the faults and slabs are.
 - A shop with no slips in a month has no statement for it.

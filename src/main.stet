@@ -17,7 +17,7 @@ data Options {
   days: Count = 30,  // how many days of trade
   slabs: List<Slab>,  // a threshold and its rate, in place of 25000:1, 50000:2 and 100000:3.5
   offline: Percent = 30,  // percent of days that a device is offline
-  crashes: Percent = 10,  // percent of days that a device crashes, if it has anything to save
+  crashes: Percent = 10,  // percent of days that a device crashes, in a save or at the day's end
   repeats: Percent = 15,  // percent of slips and messages that come twice
   loss: Percent = 10,  // percent of messages that are lost
   delays: Percent = 20,  // percent of messages that are late, by up to four days
@@ -53,10 +53,11 @@ fn plan_from(options: Options) -> Plan {
 fn summary(outcome: Outcome) -> Text {
   traffic = outcome.traffic
   mishaps = outcome.mishaps
+  crashes = mishaps.crashes.with_noun("crash", "crashes")
   """
     Slips: {outcome.visits.size} taken, {mishaps.slips_entered_again} entered again
     Messages: {traffic.sent} sent, {traffic.lost} lost, {traffic.delayed} late, {traffic.repeated} repeated
-    Devices: {mishaps.offline_days.with_noun("day", "days")} offline, {mishaps.crashes.with_noun("crash", "crashes")}
+    Devices: {mishaps.offline_days.with_noun("day", "days")} offline, {crashes}, {mishaps.crashes_in_saves.with_commas()} of them during a save
     Every device holds these same documents, and the purchases match the shops' real trade.
 
     """

@@ -90,7 +90,7 @@ test "every option reaches the simulation, and the summary reports that run" wit
   })
 
   Traffic { sent, lost, delayed, repeated } = outcome.traffic
-  Mishaps { offline_days, crashes, slips_entered_again } = outcome.mishaps
+  Mishaps { offline_days, crashes, crashes_in_saves, slips_entered_again } = outcome.mishaps
 
   with_tool(() => {
     trade = "--seed 9 --devices 5 --shops 2 --start 2027-01-20 --days 20"
@@ -98,7 +98,7 @@ test "every option reaches the simulation, and the summary reports that run" wit
     expect result.stdout.lines().last_items(4) == [
       "Slips: {outcome.visits.size} taken, {slips_entered_again} entered again",
       "Messages: {sent} sent, {lost} lost, {delayed} late, {repeated} repeated",
-      "Devices: {offline_days} days offline, {crashes} crashes",
+      "Devices: {offline_days} days offline, {crashes} crashes, {crashes_in_saves} of them during a save",
       "Every device holds these same documents, and the purchases match the shops' real trade.",
     ]
     expect add_up(result.stdout).map(((title, _, _)) => title) == [

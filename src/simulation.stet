@@ -18,10 +18,15 @@ pub data Plan {
   closing: time.Date,          // The day after the last day of trade, when the devices reconcile.
   faults: Faults = Faults {},  // Its `repeats` is also the chance that a slip is entered twice.
   offline: Percent = 0,        // The share of days that a device spends out of touch.
-  crashes: Percent = 0,        // The chance that a device is due to crash on a given day.
+  crashes: Percent = 0,        // The share of days on which a device crashes.
 }
 
-pub data Mishaps { offline_days: Int = 0, crashes: Int = 0, slips_entered_again: Int = 0 }
+pub data Mishaps {
+  offline_days: Int = 0,
+  crashes: Int = 0,
+  crashes_in_saves: Int = 0,
+  slips_entered_again: Int = 0,
+}
 
 pub data Outcome {
   devices: List<Device>,
@@ -70,7 +75,7 @@ type Node {
   device: Device,
   is_offline: Bool = false,
   spell_days: Int = 0,  // How many more days it stays online or offline.
-  // It crashes in its first save from this stage of the day on.
+  // It crashes in its first save from this stage of the day on, or else as the day ends.
   crash_stage: Int? = none,
 }
 
@@ -146,6 +151,10 @@ fn World.run_day(edit self, visits: [Visit]) {
     @gossip()
   }
 
+  for id in 0..@nodes.size {
+    if @nodes[id].crash_stage is not none { @crash(id, 0) }
+  }
+
   @today = @today.plus_days(1) else panic("the closing date is later")
 }
 
@@ -181,17 +190,21 @@ fn World.enter(edit self, visit: Visit) {
 type SaveResult = saved | crashed
 
 fn World.save(edit self, id: DeviceId) -> SaveResult {
-  edit node = @nodes[id]
-  unsaved = node.device.unsaved.size
-  crashes = unsaved > 0 and node.crash_stage is some(stage) and stage <= @stage
+  unsaved = @nodes[id].device.unsaved.size
+  crashes = unsaved > 0 and @nodes[id].crash_stage is some(stage) and stage <= @stage
   if crashes {
-    node.crash_stage = none
-    node.device.crash(@rng.between(0, unsaved), @today)
-    @mishaps.crashes += 1
+    @crash(id, @rng.between(0, unsaved))
+    @mishaps.crashes_in_saves += 1
   }
 
-  node.device.save()
+  @nodes[id].device.save()
   if crashes { :crashed } else { :saved }
+}
+
+fn World.crash(edit self, id: DeviceId, written: Size) {
+  @nodes[id].crash_stage = none
+  @nodes[id].device.crash(written, @today)
+  @mishaps.crashes += 1
 }
 
 // One round, in which each device that's online asks one other for news.

@@ -54,9 +54,9 @@ test "a rough month has every kind of fault and document, and the same trade as 
   expect_exact(outcome, standard_slabs)
   expect outcome.visits == run(calm(1, 4)).visits
 
-  Mishaps { offline_days, crashes, slips_entered_again } = outcome.mishaps
+  Mishaps { offline_days, crashes_in_saves, slips_entered_again, .. } = outcome.mishaps
   Traffic { lost, delayed, repeated, .. } = outcome.traffic
-  expect [offline_days, crashes, slips_entered_again, lost, delayed, repeated].all(
+  expect [offline_days, crashes_in_saves, slips_entered_again, lost, delayed, repeated].all(
     count => count > 0
   )
 
@@ -194,7 +194,9 @@ test "a device crashes in a merge, if that's its first save since the crash came
 
   // There's nothing to save after the first round.
   world.run_day([])
-  expect world.mishaps.crashes == foreseen.nodes.count(node => node.crash_stage is some(0..=1))
+  expect world.mishaps.crashes == 2
+  expect world.mishaps.crashes_in_saves
+    == foreseen.nodes.count(node => node.crash_stage is some(0..=1))
 }
 
 test "the faults stop for the reconciliation, which waits for every late message" {
