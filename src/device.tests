@@ -73,6 +73,15 @@ test "a batch that skips what a crash lost is ignored" {
   expect second.disk.journal == first.disk.journal
 }
 
+test "a restart goes on from the place in a peer's journal that was last saved" {
+  var first = new_device(0), second = new_device(1)
+  first.sell(1, 30_000_00)
+  first.save()
+  second.pull(first)
+  second.crash(0, day(1))
+  expect second.request(0).start == 2
+}
+
 test "an old batch that comes again changes nothing" {
   var first = new_device(0), second = new_device(1)
   first.sell(1, 30_000_00)
