@@ -104,6 +104,9 @@ pub fn Account.add(edit self, document: Document) -> Bool {
     other == document.id() or @documents.get(other) == (old @documents).get(other)
   }
 
+  // A slip rests on nothing, so only its number can get it refused.
+  claim if document is :slip(_) and not (old @documents).has(document.id()) { succeeds }
+
   // A repeat is accepted, and changes nothing.
   claim if (old @documents).get(document.id()) == document { succeeds and not result }
 

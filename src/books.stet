@@ -35,6 +35,15 @@ pub spec fn holds(accounts: Accounts, record: Record) -> Bool {
     and account.documents.get(record.document.id()) == record.document
 }
 
+// The record is a slip, and no slip in its account has its number yet.
+pub spec fn is_new_slip(accounts: Accounts, record: Record) -> Bool {
+  record.document is :slip(_) and not has_id(accounts, record)
+}
+
+pub spec fn has_id(accounts: Accounts, record: Record) -> Bool {
+  accounts.get(record.account) is some(account) and account.documents.has(record.document.id())
+}
+
 // The record is an offset, or a note that the device has just issued.
 pub spec fn is_correction(accounts: Accounts, device: DeviceId, record: Record) -> Bool {
   match record.document {
@@ -85,6 +94,8 @@ pub fn Books.post(edit self, records: [Record], today: time.Date) -> Posting {
   claim every record in result.added {
     records.has(record) or is_correction(@accounts, @device, record)
   }
+
+  claim if records.size == 1 and is_new_slip(old @accounts, records[0]) { result.refusal is none }
 
   // A restart relies on this to tell its journal from what the replay issued.
   claim if result.refusal is none and are_new(records, old @accounts) {
@@ -143,6 +154,7 @@ fn take_in(edit accounts: Accounts, scheme: Scheme, records: [Record]) -> Postin
   }
 
   claim if result.refusal is none and are_new(records, old accounts) { result.added == records }
+  claim if records.size == 1 and is_new_slip(old accounts, records[0]) { result.refusal is none }
   claim if every record in records { holds(old accounts, record) } {
     result.added.is_empty() and result.refusal is none
   }
@@ -160,6 +172,7 @@ fn take_in(edit accounts: Accounts, scheme: Scheme, records: [Record]) -> Postin
     invariant every each in added { records.has(each) }
     invariant if are_new(records, old accounts) { added == records[..at] }
     invariant every done in records[..at] { holds(accounts, done) }
+    invariant if at == 0 { identical(accounts, old accounts) }
     invariant if every _, account in old accounts { account.is_settled() } {
       every id, account in accounts {
         account.is_settled() or any each in added { each.account == id }

@@ -3,7 +3,7 @@
 // Each device appends every record that it learns of to a journal, and asks its peers for the part
 // of theirs that it hasn't read. Any request or batch may be lost, late or repeated.
 import time
-import ./books { AccountId, Books, Record, holds, is_correction }
+import ./books { AccountId, Books, Record, holds, is_correction, is_new_slip }
 import ./documents { DeviceId, Slip }
 import ./scheme { Scheme }
 
@@ -58,6 +58,9 @@ pub fn Device.enter(edit self, account: AccountId, slip: Slip, today: time.Date)
   claim if succeeds { @holds(Record { account, document: :slip(slip) }) }
 
   claim @gained_only([Record { account, document: :slip(slip) }], old self)
+
+  // An order or a return is never turned away, unless its number is taken.
+  claim if is_new_slip(old @books.accounts, Record { account, document: :slip(slip) }) { succeeds }
 
   // Entering a slip again changes nothing.
   claim if (old self).holds(Record { account, document: :slip(slip) }) {

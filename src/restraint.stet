@@ -1,6 +1,6 @@
 // Proofs that a device's own notes stay inside the tree that lineage.stet counts.
 import ./account { Account }
-import ./books { AccountId, Record, is_correction }
+import ./books { AccountId, Record, has_id, is_correction }
 import ./device { Device }
 import ./documents { Document, Note }
 import ./lineage {
@@ -33,16 +33,12 @@ pub spec fn is_fair_step(before: Device, after: Device, entered: [Record]) -> Bo
         :slip(_) => entered.has(record)
         :note(note) => before.holds(record)
           or is_correction(after.books.accounts, after.books.device, record)
-          or (note.serial.device != after.books.device and not has_id(before, record))
+          or (note.serial.device != after.books.device
+            and not has_id(before.books.accounts, record))
         :offset(_) => true
       }
     }
   }
-}
-
-spec fn has_id(device: Device, record: Record) -> Bool {
-  device.books.accounts.get(record.account) is some(account)
-    and account.documents.has(record.document.id())
 }
 
 pub proof fn stays_restrained(before: Device, after: Device, earlier: [Record], entered: [Record]) {
