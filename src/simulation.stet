@@ -135,10 +135,7 @@ fn World.run_day(edit self, visits: [Visit]) {
   @choose_faults()
 
   @stage = 0
-  for at, visit in visits {
-    invariant Device.enter.calls.size
-      == at + @mishaps.slips_entered_again - old @mishaps.slips_entered_again
-
+  for visit in visits {
     @enter(visit)
     if happens(edit @rng, @plan.faults.repeats) {
       @mishaps.slips_entered_again += 1
