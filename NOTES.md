@@ -5,6 +5,7 @@
 - **Does a higher rate cover the whole month, or only the part above its threshold?** The whole month, since the spec says that the rate rises with total purchases. So a small return that falls below a threshold can reverse more credit than the goods were worth.
 - **How is a fraction of a paisa rounded?** Down, once, on the month's total.
 - **Which month does a return belong to?** The month of the order that it returns, however late it comes. A month is never closed.
+- **Can a device be wiped, or the slabs change?** Neither is provided for. A replacement device needs a new number, and all devices need the same slabs for good. REVIEWS.md says what happens otherwise, and lists the other choices that are open.
 
 ## Rules that must always hold
 1. Once devices agree, a shop's net credit for a month is exactly the rebate due on its merged purchases, in whole paise.

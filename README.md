@@ -22,7 +22,7 @@ both corrected the same error, and one of their notes was offset:
 
 The last column is a note's evidence: the note that it follows, the order and return slips that it
 adds, and the purchases that they come to. The exit code is 1 if the devices fail to reconcile, 2
-for a bad option and 3 if the output can't be written.
+for a bad option and 3 if the statements can't be written. A closed pipe ends it with 141.
 
 ## How it works
 - When a shop's credit differs from the rebate due on the slips that a device has, the device issues
@@ -52,6 +52,8 @@ These hold provided that the call returns and doesn't panic. The numbers are the
 - The journal, with what's still to be saved, has each document of the accounts once, and no others.
   After a crash, the accounts hold the whole journal, and nothing else but the corrections that the
   restart issued (2, 5).
+- An order or a return can always be entered, unless a different one in that shop's month has its
+  number (5).
 - Documents that a device already holds are accepted again, and cause no new ones (4, 5).
 
 **Of any number of devices,** whatever the order of their slips, batches, saves and crashes, and
@@ -69,14 +71,18 @@ whatever their clocks say (src/fleet.stet):
 - Statements are printed only after the closing check has found that all the devices hold the same
   documents. Once the options are accepted, the exit code is 0 if printing succeeded, 3 if it failed,
   and 1 if the run didn't get that far.
-- Each slip that the summary counts as entered again really was.
+- The simulation counts a slip as entered again only when it really enters one more. Printing that
+  count is only tested.
 
 ## Where the proofs stop
 - The proofs about many devices are of a Fleet, which calls the real devices and delivers any stretch
   of a saved journal. The command's simulation makes the same calls, but isn't proved to be a Fleet.
-  Nothing covers a device that lies, or a disk that loses what was saved.
-- A refusal leaves all of those claims true. That devices accept each other's new documents, and so
-  do get to the end of each other's journals, is only tested.
+- Nothing covers a device that lies, or a disk that loses what was saved. A wiped device has to come
+  back under a new number, or its peers can skip its records without noticing.
+- It isn't proved that devices do come to agree, since one could refuse another's new documents.
+  That they accept them is only tested. They do refuse them if their slabs differ.
+- An account is one shop's month, and the proofs trust whoever enters a slip to choose the right
+  one. A slip that's entered in two accounts counts in both.
 - The claims share a few small functions with the code, which say what a document's number is and
   what it adds to the totals, such as that a return subtracts its price. Those are only tested.
 
@@ -93,11 +99,13 @@ whatever their clocks say (src/fleet.stet):
   small cases: three devices with up to two slips each and clocks that differ, and two that take four
   slips between their merges, with clocks that jump both ways.
 - The rest of the simulation: that an offline device neither asks, answers nor hears, that a crash
-  can cut a save anywhere, and that the network loses, delays and repeats messages.
+  can cut a save anywhere, that the network loses, delays and repeats messages, and that each fault
+  strikes as often as its option says.
 - Reading the options, the default slabs, the check of the purchases against the trade, and the
   printed statements, whose rows the tests add up again.
 
 ## Size
-A month of 1,000 shops on 10 devices takes about a second. A year of 500 shops takes about 20
-seconds and 1 GB, since every device keeps every record and replays them all after a crash. The
-sizes have no limit, and a run that doesn't fit in memory exits with 102.
+A month of 1,000 shops takes about a second on 10 devices. On 40 it takes about 30 seconds and
+1.6 GB, since each device reads every record again from each peer. A year of 500 shops on 10 devices
+takes about 20 seconds and 1 GB, since every device keeps every record and replays them all after a
+crash. The sizes have no limit, and a run that's refused the memory that it needs exits with 102.
