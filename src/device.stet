@@ -52,9 +52,8 @@ pub fn Device.new(id: DeviceId, scheme: Scheme) -> Device {
   Device { books: Books.new(id, scheme) }
 }
 
-// Enters one of this device's own slips. It's safe to enter it again if it may not have been saved.
+// Enters a slip. It's safe to enter it again, whether on this device or on another.
 pub fn Device.enter(edit self, account: AccountId, slip: Slip, today: time.Date) {
-  require slip.serial.device == @books.device
   claim if succeeds { @holds(Record { account, document: :slip(slip) }) }
 
   claim @gained_only([Record { account, document: :slip(slip) }], old self)

@@ -26,6 +26,19 @@ test "records reach a device through a third one" {
   expect third.batch_from(second).records.is_empty()
 }
 
+test "a slip that two devices enter earns a note on each, and counts once when they merge" {
+  var first = new_device(0), second = new_device(1)
+  first.sell(1, 30_000_00)
+  first.save()
+  second.enter(april(0), order(0, 1, 30_000_00), day(2))
+  expect second.credit() == 300_00
+
+  second.pull(first)
+  first.pull(second)
+  expect first.credit() == 300_00 and second.credit() == 300_00
+  expect first.disk.journal.size == 4  // The slip, two notes and an offset.
+}
+
 test "nothing is shared until it's saved" {
   var device = new_device(0)
   device.sell(1, 30_000_00)

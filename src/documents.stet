@@ -5,6 +5,7 @@ import ./money { Paise }
 pub type DeviceId = Size
 
 // Each device numbers its own slips and notes, so it needs nobody's agreement to make one.
+// A slip keeps its serial when it's entered again on another device.
 pub data Serial { device: DeviceId, number: Size }
 
 Serial is Ordered

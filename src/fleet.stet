@@ -57,9 +57,9 @@ pub fn Fleet.new(size: Size, scheme: Scheme) -> Fleet {
   Fleet { devices: List.filled_by(size, id => Device.new(id, scheme)) }
 }
 
-pub fn Fleet.enter(edit self, account: AccountId, slip: Slip, today: time.Date) {
+pub fn Fleet.enter(edit self, who: DeviceId, account: AccountId, slip: Slip, today: time.Date) {
   claim if succeeds {
-    @devices[slip.serial.device].holds(Record { account, document: :slip(slip) })
+    @devices[who].holds(Record { account, document: :slip(slip) })
   }
 
   claim every id, device in @devices { is_restrained(device, @entered) } by {
@@ -67,7 +67,7 @@ pub fn Fleet.enter(edit self, account: AccountId, slip: Slip, today: time.Date) 
   }
 
   @entered.push_unique(Record { account, document: :slip(slip) })
-  @devices[slip.serial.device].enter(account, slip, today)
+  @devices[who].enter(account, slip, today)
 }
 
 // Delivers any stretch of a journal. A journal only grows, so that covers every batch that its

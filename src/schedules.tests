@@ -20,6 +20,7 @@ table Load | price: Int {
 
 type Step =
   | enter(Who, is_second_shop: Bool, Kind, Load)
+  | enter_again(Who, which: u8)  // Any slip so far, whoever took it.
   | send(from: Who, to: Who)
   | deliver(u8)  // Any batch that was ever sent, so some come late, some twice and some never.
   | save(Who)
@@ -63,8 +64,12 @@ test "whatever happens first, devices that stay in touch settle exactly and then
       :enter(who, is_second_shop, kind, load) => {
         account = april(if is_second_shop { 1 } else { 0 })
         slip = Slip { serial: serial(who, slips.size), date: today, kind, price: load.price }
-        fleet.enter(account, slip, today)
+        fleet.enter(who, account, slip, today)
         slips.push((account, slip))
+      }
+      :enter_again(who, which) => if not slips.is_empty() {
+        (account, slip) = slips[Int(which) % slips.size]
+        fleet.enter(who, account, slip, today)
       }
       :send(from, to) => sent.push((from, to, stretch(fleet, from, to)))
       :deliver(which) => if not sent.is_empty() {
@@ -81,7 +86,7 @@ test "whatever happens first, devices that stay in touch settle exactly and then
     for device in fleet.devices { issued.extend(device.disk.journal) }
   }
 
-  for (account, slip) in slips { fleet.enter(account, slip, today) }
+  for (account, slip) in slips { fleet.enter(slip.serial.device, account, slip, today) }
 
   for id in 0..3 { fleet.save(id) }
 
@@ -154,7 +159,7 @@ fn search(devices: Size, early: [Slip], late: [Slip], dates: fn(Who) -> List<Int
 }
 
 fn enter(edit fleet: Fleet, slip: Slip, date: Int) {
-  fleet.enter(april(0), slip, day(date))
+  fleet.enter(slip.serial.device, april(0), slip, day(date))
   fleet.save(slip.serial.device)
 }
 

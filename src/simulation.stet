@@ -176,7 +176,7 @@ fn World.enter(edit self, visit: Visit) {
     Device.enter.calls.size == 1 + @mishaps.slips_entered_again - old @mishaps.slips_entered_again
   }
 
-  id = visit.slip.serial.device
+  id = visit.person
   loop {
     @nodes[id].device.enter(visit.account, visit.slip, @today)
     if @save(id) is :saved { return }

@@ -93,7 +93,7 @@ test "each fault strikes as often as its option says, whatever the others are" (
 ) {
   // Each device enters the same slip every day, so that a long run stays cheap.
   var world = World.new(Plan { ..calm(seed, 3), faults, offline, crashes })
-  visits = List.filled_by(3, id => Visit { account: april(0), slip: order(id, 1, 500) })
+  visits = List.filled_by(3, id => Visit { person: id, account: april(0), slip: order(id, 1, 500) })
   days = 1_000
   for _ in 0..days { world.run_day(visits) }
 
@@ -121,7 +121,7 @@ test "messages are late by up to four days" {
 fn strangers(plan: Plan = calm(1, 2)) -> World {
   var world = World.new(plan)
   for id in 0..2 {
-    world.enter(Visit { account: april(0), slip: order(id, 1, 500) })
+    world.enter(Visit { person: id, account: april(0), slip: order(id, 1, 500) })
   }
 
   world
@@ -226,7 +226,7 @@ test "trade stops before the closing day, and no note is dated before its slips 
 
 test "the closing check notices a device that's ahead, and a slip that no device has" {
   var outcome = run(calm(1, 2))
-  extra = Visit { account: outcome.visits[0].account, slip: order(0, 9_999, 1) }
+  extra = Visit { person: 0, account: outcome.visits[0].account, slip: order(0, 9_999, 1) }
   outcome.visits.push(extra)
   expect outcome.discrepancy() == :wrong_purchases
 

@@ -6,8 +6,8 @@ import ./documents { DeviceId, Kind, Price, Serial, Slip }
 
 pub type Count = Int where it >= 1
 
-// A slip, with the account that it belongs in. The slip's serial says whose device takes it.
-pub data Visit { account: AccountId, slip: Slip }
+// A slip, with the person who enters it and the account that it belongs in.
+pub data Visit { person: DeviceId, account: AccountId, slip: Slip }
 
 // Goods that the shop has ordered, and can still send back.
 type Stock { ordered: time.Date, value: Price }
@@ -47,10 +47,7 @@ pub fn Trade.visits(edit self, today: time.Date) -> List<Visit> {
 fn Trade.sell(edit self, shop: ShopId, today: time.Date) -> Visit {
   price = @rng.between(2_000_00, 24_000_00)
   @stocks[shop].push(Stock { ordered: today, value: price })
-  Visit {
-    account: AccountId { shop, month: today.year_month() },
-    slip: @write(:order, price, today),
-  }
+  @write(AccountId { shop, month: today.year_month() }, :order, price, today)
 }
 
 // A return counts against the month of its order.
@@ -58,14 +55,12 @@ fn Trade.take_back(edit self, shop: ShopId, today: time.Date) -> Visit {
   at = @rng.below(@stocks[shop].size)
   stock = @stocks[shop].remove(at)
   price = @rng.between(1, stock.value)
-  Visit {
-    account: AccountId { shop, month: stock.ordered.year_month() },
-    slip: @write(:goods_returned, price, today),
-  }
+  @write(AccountId { shop, month: stock.ordered.year_month() }, :goods_returned, price, today)
 }
 
-fn Trade.write(edit self, kind: Kind, price: Price, today: time.Date) -> Slip {
+fn Trade.write(edit self, account: AccountId, kind: Kind, price: Price, today: time.Date) -> Visit {
   device: DeviceId = @rng.below(@slips_written.size)
   @slips_written[device] += 1
-  Slip { serial: Serial { device, number: @slips_written[device] }, date: today, kind, price }
+  serial = Serial { device, number: @slips_written[device] }
+  Visit { person: device, account, slip: Slip { serial, date: today, kind, price } }
 }
