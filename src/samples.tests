@@ -1,6 +1,7 @@
-// Short ways for tests to write dates, slips, records and schemes.
+// Short ways for tests to write dates, slips, records, schemes and diaries.
 import time
 import ./books { AccountId, Record, ShopId }
+import ./diary { Amount, Details, Diary, Row }
 import ./documents { DeviceId, Price, Serial, Slip }
 import ./scheme { Rate, Scheme, Slab }
 
@@ -39,3 +40,22 @@ pub fn rising_slabs(drawn: [(Rung, Rate)]) -> List<Slab> {
 }
 
 pub fn scheme_of(slabs: [Slab]) -> Scheme { Scheme.of(slabs) else panic("the slabs must rise") }
+
+pub fn sale(date: time.Date, person: Str, shop: Str, number: Str, price: Amount) -> Row {
+  Row { date, person, event: :slip(Details { kind: :order, subject: shop, number, price }) }
+}
+
+pub fn return_row(date: time.Date, person: Str, against: Str, number: Str, price: Amount) -> Row {
+  details = Details { kind: :goods_returned, subject: against, number, price }
+  Row { date, person, event: :slip(details) }
+}
+
+pub fn meeting(date: time.Date, person: Str, other: Str) -> Row {
+  Row { date, person, event: :meet(other) }
+}
+
+pub fn diary_of(rows: [Row]) -> Diary {
+  var diary = Diary.new()
+  for row in rows { diary.add(row) }
+  diary
+}
