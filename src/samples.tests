@@ -59,3 +59,5 @@ pub fn diary_of(rows: [Row]) -> Diary {
   for row in rows { diary.add(row) }
   diary
 }
+
+pub const header = "date,person,event,subject,number,rupees"

@@ -1,0 +1,100 @@
+// Reads a diary from CSV, as a spreadsheet saves it.
+import csv
+import system
+import time
+import unicode
+import ./diary { Amount, Conflict, Details, Diary, Event, Row }
+import ./documents { Kind }
+
+const columns: List<Text> = ["date", "person", "event", "subject", "number", "rupees"]
+
+table Mistake   | message: LogLine {
+  wrong_header  | "the header must be date,person,event,subject,number,rupees"
+  cell_count    | "a row must have six cells"
+  bad_date      | "its date must be a real one, written like 2026-04-02"
+  no_person     | "its person is empty"
+  unknown_event | "its event must be order, return or meet"
+  no_subject    | "its subject is empty"
+  no_number     | "its number is empty"
+  bad_amount    | "its rupees must be above zero and at most 100 crore, with up to two decimals and no commas"
+  unused_cell   | "a meeting's number and rupees must be empty"
+}
+
+// `line` is where the row starts in the file, counted from 1.
+pub data BadRow { line: Int, reason: LogLine }
+
+// Fails at the first bad row.
+pub fn parse_diary(file: [u8]) -> Diary {
+  var diary = Diary.new(), has_header = false
+  for_each_row(file, (line, cells) => {
+    if has_header {
+      row = parse_row(cells) catch mistake { fail BadRow { line, reason: mistake.message } }
+      diary.add(row) catch conflict { fail BadRow { line, reason: conflict.message } }
+    } else if cells == columns {
+      has_header = true
+    } else {
+      fail BadRow { line, reason: Mistake.wrong_header.message }
+    }
+  })
+
+  if not has_header {
+    fail BadRow { line: 1, reason: Mistake.wrong_header.message }
+  }
+
+  diary
+}
+
+// Passes on the line and the trimmed cells of each row that has anything in it.
+fn for_each_row(file: [u8], handle: fn(Int, [Text]) fails BadRow) {
+  var reader = csv.line_reader_with(csv.Options {
+    leniency: csv.Leniency { trim_around_quotes: true },
+    max_row_bytes: system.no_limit,
+  })
+
+  for line in file.split_inclusive('\n') {
+    match reader.add_line(line) {
+      :row => {
+        cells: List<Text> = reader.row.map(cell => unicode.trim(cell))
+        if cells.any(cell => not cell.is_empty()) { handle(reader.line, cells) }
+      }
+      :need_input => {}
+      :invalid(kind) => fail BadRow { line: reader.line, reason: "{kind.message()}" }
+    }
+  }
+
+  if reader.end() is :invalid(kind) {
+    fail BadRow { line: reader.line, reason: "{kind.message()}" }
+  }
+}
+
+fn parse_row(cells: [Text]) -> Row {
+  [date_cell, person, event_cell, subject, number, rupees] = cells else fail Mistake.cell_count
+  date = time.Date.parse(date_cell) else fail Mistake.bad_date
+  if person.is_empty() { fail Mistake.no_person }
+
+  event: Event = match event_cell {
+    "order" => :slip(parse_details(:order, subject, number, rupees))
+    "return" => :slip(parse_details(:goods_returned, subject, number, rupees))
+    "meet" if number.is_empty() and rupees.is_empty() => :meet(subject)
+    "meet" => fail Mistake.unused_cell
+    else => fail Mistake.unknown_event
+  }
+
+  if subject.is_empty() { fail Mistake.no_subject }
+  Row { date, person, event }
+}
+
+fn parse_details(kind: Kind, subject: Str, number: Str, rupees: Str) -> Details {
+  if number.is_empty() { fail Mistake.no_number }
+  price = parse_amount(rupees) else fail Mistake.bad_amount
+  Details { kind, subject, number, price }
+}
+
+// Decimal.read would also take 1e3, and 1.500, which in some spreadsheets means 1,500.
+fn parse_amount(text: Str) -> Amount? {
+  (whole, fraction) = text.cut('.')
+  decimals = fraction else "00"
+  if whole.is_empty() or decimals.size is not 1..=2 { return none }
+
+  Amount.of(try "{whole}{decimals.pad_end(2, '0')}".parse_digits(10))
+}

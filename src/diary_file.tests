@@ -1,0 +1,88 @@
+import ./samples { day, diary_of, header, meeting, return_row, sale }
+
+fn refusal(file: [u8]) -> Text {
+  _ = parse_diary(file) catch bad { return "{bad.line}: {bad.reason.unquoted()}" }
+  "accepted"
+}
+
+test "quotes, CRLF, a byte-order mark, spaces and empty rows are all taken in stride" {
+  lines = [
+    `,,`,
+    `"date", person ,event,subject,number,rupees`,
+    ` 2026-04-01 ,Imran K, order , "Das, ""Sons""" ," B/17 ", 10000 `,
+    "",
+    ` ,"",,,,,, `,
+    "2026-04-02,\tAsha\u{a0},return,B/17,R 1,0.5",
+    `2026-04-02,Asha,meet,Imran K, ,""`,
+  ]
+  ending = each("\n", "\r\n")
+  expect parse_diary("{each("", "\u{feff}")}{lines.join(ending)}{each("", ending)}") == diary_of([
+    sale(day(1), "Imran K", `Das, "Sons"`, "B/17", 10_000_00),
+    return_row(day(2), "Asha", "B/17", "R 1", 50),
+    meeting(day(2), "Asha", "Imran K"),
+  ])
+}
+
+test "a diary needs its header, and nothing more" {
+  expect parse_diary(header) == Diary.new()
+
+  file = each(
+    "",
+    "\n,,\n",
+    "2026-04-01,Asha,order,Gupta,A,5\n",
+    "Date,person,event,subject,number,rupees\n",
+    "person,date,event,subject,number,rupees\n",
+    "date,person,event,subject,number\n",
+    "{header},\n",
+  )
+  expect refusal(file) == "1: {Mistake.wrong_header.message.unquoted()}"
+}
+
+test "a badly written row is refused, with its line and what's wrong" {
+  (row, mistake) = each<(Str, Mistake)>(
+    ("2026-04-01,Asha,meet,Ravi", :cell_count),
+    ("2026-04-01,Asha,order,Gupta,A,30,000", :cell_count),
+    (",Asha,order,Gupta,A,5", :bad_date),
+    ("2026-02-29,Asha,order,Gupta,A,5", :bad_date),
+    ("2026-4-1,Asha,order,Gupta,A,5", :bad_date),
+    (header, :bad_date),
+    ("2026-04-01, ,order,Gupta,A,5", :no_person),
+    ("2026-04-01,Asha,Order,Gupta,A,5", :unknown_event),
+    ("2026-04-01,Asha,,Gupta,A,5", :unknown_event),
+    ("2026-04-01,Asha,order,,A,5", :no_subject),
+    ("2026-04-01,Asha,return,,A,5", :no_subject),
+    ("2026-04-01,Asha,meet,,,", :no_subject),
+    ("2026-04-01,Asha,order,Gupta,,5", :no_number),
+    ("2026-04-01,Asha,order,Gupta,A,", :bad_amount),
+    (`2026-04-01,Asha,order,Gupta,A,"30,000"`, :bad_amount),
+    ("2026-04-01,Asha,meet,Ravi,A,", :unused_cell),
+    ("2026-04-01,Asha,meet,Ravi,,0", :unused_cell),
+  )
+  expect refusal("{header}\n{row}\n") == "2: {mistake.message.unquoted()}"
+}
+
+test "the first bad row is the one reported, by the line that it starts on" {
+  above = "\r\n{header}\r\n2026-04-01,Asha,order,\"Gupta\r\nStores\",A,5\r\n,,,,,\r\n\r\n"
+  (row, reason) = each<(List<u8>, Str)>(
+    (concat(["2026-04-01,Asha,order,\"Das\nSons\",A,5"]), "its number was used before"),
+    (concat(["2026-04-01,Asha,order,\"Das\nSons\"x,B,5"]), "quote"),
+    (concat(["2026-04-01,Asha,order,\"Das,B,5"]), "quote"),
+    (concat(["2026-04-01,Asha,order,Caf", [0xe9], ",B,5"]), "UTF-8"),
+  )
+  found = refusal(concat([above, row, each("", "\nnonsense\n", "\na\"b\n")]))
+  expect found.starts_with("7: ") and found.contains(reason)
+}
+
+test "an amount can be written with two decimals, and without the zeros that end them" (
+  amount: Amount,
+) {
+  text = "{amount / 100}.{(amount % 100).zero_pad(2)}"
+  expect parse_amount(text) == amount
+  expect parse_amount(text.trim_suffix("0")) == amount
+  expect parse_amount(text.trim_suffix(".00")) == amount
+}
+
+expect parse_amount("0.01") == 1
+expect parse_amount("1000000000.00") == 100_000_000_000
+expect parse_amount(each("0", "0.00", "-5", "1000000000.01", "99999999999999999999")) is none
+expect parse_amount(each("1.500", "0.001", ".5", "5.", "+5", "1e3", "1.2.", "1 0", "₹5")) is none
