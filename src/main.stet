@@ -40,7 +40,7 @@ fn plan_from(options: Options) -> Plan {
   Plan {
     seed: options.seed,
     devices: options.devices,
-    shops: options.shops,
+    source: :made_up(options.shops),
     scheme: scheme_from(options.slabs),
     start: options.start,
     closing,
@@ -67,7 +67,7 @@ fn print_report(outcome: Outcome) {
   // A failure to write is never swallowed.
   claim if succeeds { io.with_stdout returned _ }
 
-  accounts = outcome.devices[0].books.accounts
+  accounts = outcome.accounts()
   io.with_stdout(add => {
     for id in accounts.keys().sorted() { add("{statement(id, accounts[id])}\n") }
     add(summary(outcome))

@@ -80,7 +80,7 @@ test "every option reaches the simulation, and the summary reports that run" wit
   outcome = simulation.run(Plan {
     seed: 9,
     devices: 5,
-    shops: 2,
+    source: :made_up(2),
     scheme: Scheme.standard(),
     start: time.Date { year: 2027, month: 1, day: 20 },
     closing: time.Date { year: 2027, month: 2, day: 9 },

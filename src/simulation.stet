@@ -1,24 +1,39 @@
 // Runs the devices through days of trade and faults, and then lets them reconcile.
 import random
 import time
-import ./books { AccountId, Books }
+import ./books { AccountId, Accounts, Books }
 import ./device { Device }
+import ./diary { Diary, Step }
 import ./documents { DeviceId }
 import ./money { Paise }
 import ./network { Faults, Message, Network, Percent, Traffic, happens }
 import ./scheme { Scheme }
+import ./source { Source }
 import ./trade { Count, Trade, Visit }
 
 pub data Plan {
   seed: Int,
-  devices: Count,
-  shops: Count,
+  devices: Size,  // Only a diary with no rows has none.
+  source: Source,
   scheme: Scheme,
   start: time.Date,
   closing: time.Date,          // The day after the last day of trade, when the devices reconcile.
   faults: Faults = Faults {},  // Its `repeats` is also the chance that a slip is entered twice.
   offline: Percent = 0,        // The share of days that a device spends out of touch.
   crashes: Percent = 0,        // The share of days on which a device crashes.
+}
+
+// A plan with no faults, for the diary's people and dates.
+pub fn Plan.of_diary(take diary: Diary, scheme: Scheme) -> Plan {
+  // With no rows there are no days of trade, and it doesn't matter when.
+  start = diary.steps.first()?.date else time.Date { year: 1970, month: 1, day: 1 }
+  closing = if diary.steps.last() is some(last) {
+    last.date.plus_days(1) else panic("a diary refuses a date with no next day")
+  } else {
+    start
+  }
+
+  Plan { seed: 0, devices: diary.people.size, source: :diary(diary), scheme, start, closing }
 }
 
 pub data Mishaps {
@@ -46,13 +61,20 @@ spec fn same_documents(books: Books, other: Books) -> Bool {
   }
 }
 
+const no_accounts: Accounts = Map()
+
+// The first device's accounts, which all the others hold too if there's no discrepancy.
+pub fn Outcome.accounts(self) -> read Accounts {
+  if @devices.is_empty() { no_accounts } else { @devices[0].books.accounts }
+}
+
 // Checks what no one device can: that they all agree, with each other and with the real trade.
 pub fn Outcome.discrepancy(self) -> Discrepancy? {
   claim if result is none {
     every device in @devices { same_documents(device.books, @devices[0].books) }
   }
 
-  accounts = @devices[0].books.accounts
+  accounts = @accounts()
   for device in @devices {
     if device.books.accounts.size != accounts.size { return :devices_differ }
     for id, account in device.books.accounts {
@@ -97,15 +119,10 @@ pub fn run(plan: Plan) -> Outcome {
     every device in result.devices { device.books.scheme == plan.scheme }
   }
 
-  // Trade has its own generator, so that a seed gives the same trade whatever the faults are.
-  var trade = Trade.new(plan.devices, plan.shops, random.stream(plan.seed, 0))
   var world = World.new(plan)
-
-  var visits = List<Visit>()
-  while world.today < plan.closing {
-    todays = trade.visits(world.today)
-    world.run_day(todays)
-    visits.append(todays)
+  visits = match plan.source {
+    :made_up(shops) => world.run_made_up(shops)
+    :diary(diary) => world.run_diary(diary)
   }
 
   world.reconcile()
@@ -123,6 +140,49 @@ fn World.new(plan: Plan) -> World {
     network: Network.new(plan.faults, random.stream(plan.seed, 2)),
     today: plan.start,
   }
+}
+
+// Returns the slips that were taken.
+fn World.run_made_up(edit self, shops: Count) -> List<Visit> {
+  // Trade has its own generator, so that a seed gives the same trade whatever the faults are.
+  var trade = Trade.new(@plan.devices, shops, random.stream(@plan.seed, 0))
+  var visits = List<Visit>()
+  while @today < @plan.closing {
+    todays = trade.visits(@today)
+    @run_day(todays)
+    visits.append(todays)
+  }
+
+  visits
+}
+
+// Returns the slips that were taken, each once.
+fn World.run_diary(edit self, diary: Diary) -> List<Visit> {
+  @replay(diary.steps)
+  @mishaps.slips_entered_again += diary.repeats()
+  diary.entries.map(entry => entry.visit)
+}
+
+// Nothing goes wrong, and devices are in touch only when their people meet.
+fn World.replay(edit self, steps: [Step]) {
+  for step in steps {
+    @today = step.date
+    match step.action {
+      :visit(visit) => @enter(visit)
+      :meet(person, other) => {
+        @hear(person, other)
+        @hear(other, person)
+      }
+    }
+  }
+
+  @today = @plan.closing
+}
+
+fn World.hear(edit self, id: DeviceId, peer: DeviceId) {
+  batch = @nodes[peer].device.answer(@nodes[id].device.request(peer))
+  @nodes[id].device.receive(peer, batch, @today)
+  @nodes[id].device.save()
 }
 
 fn World.run_day(edit self, visits: [Visit]) {

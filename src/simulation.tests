@@ -1,6 +1,10 @@
 import ./device { Batch }
+import ./diary { Row }
 import ./model { expect_reconciled, standard_slabs }
-import ./samples { Rung, april, day, order, rising_slabs, scheme_of, slip_record }
+import ./samples {
+  Rung, april, day, diary_of, meeting, order, return_row, rising_slabs, sale, scheme_of,
+  slip_record,
+}
 import ./scheme { Rate, Slab }
 
 type Few = Int where 1 <= it <= 5
@@ -9,7 +13,7 @@ fn calm(seed: Int, devices: Count) -> Plan {
   Plan {
     seed,
     devices,
-    shops: 2,
+    source: :made_up(2),
     scheme: Scheme.standard(),
     start: day(10),
     closing: time.Date { year: 2026, month: 5, day: 15 },
@@ -153,7 +157,7 @@ test "an answer that comes after a device has gone offline is lost" {
 
 test "a device learns of nobody else's documents on a day that's counted as offline" (seed: Int) {
   plan = Plan { ..calm(seed, 4), faults: Faults { delays: 50, repeats: 50 }, offline: 50 }
-  var world = World.new(plan), trade = Trade.new(plan.devices, plan.shops, random.new(seed))
+  var world = World.new(plan), trade = Trade.new(plan.devices, 2, random.new(seed))
   var days_away = 0
   while world.today < plan.closing {
     sizes = world.journal_sizes()
@@ -245,4 +249,49 @@ test "the closing check notices an account that only one device has, or that it 
   }
 
   expect outcome.discrepancy() == :devices_differ
+}
+
+// Who issued each note, on which day of the month, and for how much.
+fn notes_from(rows: [Row]) -> List<(DeviceId, Int, Paise)> {
+  outcome = run(Plan.of_diary(diary_of(rows), Scheme.standard()))
+  expect_exact(outcome, standard_slabs)
+
+  var notes = List<(DeviceId, Int, Paise)>()
+  for record in outcome.devices[0].disk.journal {
+    if record.document is :note(note) {
+      notes.push((note.serial.device, note.date.day, note.amount))
+    }
+  }
+
+  notes.sorted_by(note => (note.1, note.0))
+}
+
+fn two_halves() -> List<Row> {
+  [sale(day(1), "Asha", "Gupta", "A", 15_000_00), sale(day(1), "Ravi", "Gupta", "B", 15_000_00)]
+}
+
+test "at a meeting the person hears first, and the other then hears the note that it caused" {
+  (person, other, id) = each(("Asha", "Ravi", 0), ("Ravi", "Asha", 1))
+  later = [meeting(day(2), person, other), return_row(day(3), other, "A", "R", 15_000_00)]
+  expect notes_from(two_halves() + later) == [(id, 2, 300_00), (1 - id, 3, -300_00)]
+}
+
+test "a meeting passes on what was heard at an earlier one, even on the same day" {
+  meetings = [meeting(day(2), "Meena", "Asha"), meeting(day(2), "Ravi", "Meena")]
+  expect notes_from(two_halves() + meetings) == [(1, 2, 300_00)]
+}
+
+test "devices that don't meet have no contact until the day after the last row" {
+  expect notes_from(two_halves() + [meeting(day(20), "Meena", "Asha")]) == [(0, 21, 300_00)]
+}
+
+test "a slip that someone else enters again reaches their device on that day" {
+  again = sale(day(5), "Ravi", "Gupta", "A", 15_000_00)
+  expect notes_from(two_halves() + [again]) == [(1, 5, 300_00)]
+}
+
+test "a diary with no slips reconciles, with or without people" {
+  diary = diary_of(each<List<Row>>([], [meeting(day(1), "Asha", "Ravi")]))
+  outcome = run(Plan.of_diary(diary, Scheme.standard()))
+  expect outcome.discrepancy() is none and outcome.accounts().is_empty()
 }
