@@ -4,6 +4,7 @@ import time
 import ./network { Faults, Percent }
 import ./scheme { Scheme, Slab }
 import ./simulation { Outcome, Plan }
+import ./source { Source }
 import ./statement { statement }
 import ./trade { Count }
 
@@ -63,22 +64,22 @@ fn summary(outcome: Outcome) -> Text {
     """
 }
 
-fn print_report(outcome: Outcome) {
+fn print_report(outcome: Outcome, source: Source) {
   // A failure to write is never swallowed.
   claim if succeeds { io.with_stdout returned _ }
 
   accounts = outcome.accounts()
   io.with_stdout(add => {
-    for id in accounts.keys().sorted() { add("{statement(id, accounts[id])}\n") }
+    for id in accounts.keys().sorted() { add("{statement(id, accounts[id], source)}\n") }
     add(summary(outcome))
   })
 }
 
 // Prints the statements if the run reconciled, and returns the exit code.
-fn conclude(outcome: Outcome) -> u8 {
+fn conclude(outcome: Outcome, source: Source) -> u8 {
   if outcome.discrepancy() is some(found) { return io.report(1, "rebates: {found.message}") }
 
-  print_report(outcome) catch e {
+  print_report(outcome, source) catch e {
     return io.report(3, "rebates: the output is incomplete: {e}")
   }
 
@@ -87,14 +88,14 @@ fn conclude(outcome: Outcome) -> u8 {
 
 fn main() -> u8 {
   // Only a run that passed the closing check is printed.
-  claim before print_report(outcome) {
+  claim before print_report(outcome, _) {
     any Outcome.discrepancy(checked) returned found {
       identical(checked, outcome) and found is none
     }
   }
 
   // Its devices followed the slabs that the options gave.
-  claim before print_report(outcome) {
+  claim before print_report(outcome, _) {
     any cli.read<Options>(_, _, _, _, _) returned options {
       every device in outcome.devices { device.books.scheme == scheme_from(options.slabs) }
     }
@@ -112,5 +113,5 @@ fn main() -> u8 {
     return io.report(1, "rebates: a device refused a document, since {refusal.message}")
   }
 
-  conclude(outcome)
+  conclude(outcome, plan.source)
 }

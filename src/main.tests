@@ -160,12 +160,12 @@ test "a run that didn't reconcile prints no statement, and exits with 1"
     with Stdout = FakeStdout.new(), Log = FakeLog.new() {
   var outcome = default_outcome()
   _ = outcome.visits.pop()
-  expect conclude(outcome) == 1 and Stdout.out.is_empty()
+  expect conclude(outcome, :made_up(3)) == 1 and Stdout.out.is_empty()
   expect Log.lines == ["rebates: the purchases aren't what the shops really bought"]
 }
 
 test "output that can't be written exits with 3"
     with Stdout = FakeStdout { lost: true }, Log = FakeLog.new() {
-  expect conclude(default_outcome()) == 3
+  expect conclude(default_outcome(), :made_up(3)) == 3
   expect Log.lines is [line] and line.starts_with("rebates: the output is incomplete: ")
 }

@@ -1,5 +1,44 @@
-// Where a run's trade comes from.
+// Where a run's trade comes from, which also decides what its shops, slips and notes are called.
+import ./books { ShopId }
 import ./diary { Diary }
+import ./documents { Serial }
 import ./trade { Count }
 
 pub type Source = made_up(shops: Count) | diary(Diary)
+
+pub fn Source.shop_name(self, shop: ShopId) -> Text {
+  match self {
+    :made_up(_) => "Shop {shop + 1}"
+    :diary(diary) => diary.shops.key_at(shop)
+  }
+}
+
+pub fn Source.slip_name(self, slip: Serial) -> Text {
+  match self {
+    :made_up(_) => "D{slip.device + 1}-S{slip.number}"
+    :diary(diary) => diary.entries[slip.number].details.number
+  }
+}
+
+pub fn Source.note_name(self, note: Serial) -> Text {
+  match self {
+    :made_up(_) => "D{note.device + 1}-N{note.number}"
+    :diary(diary) => "{diary.people.key_at(note.device)}-N{note.number}"
+  }
+}
+
+// The name of the order that a return is against. Made-up returns don't name theirs.
+pub fn Source.order_name(self, returned: Serial) -> Text? {
+  match self {
+    :made_up(_) => none
+    :diary(diary) => diary.entries[returned.number].details.subject
+  }
+}
+
+// A day's slips are listed by this. It goes by device, unless a diary gives their order.
+pub fn Source.slip_rank(self, slip: Serial) -> (Int, Int) {
+  match self {
+    :made_up(_) => (slip.device, slip.number)
+    :diary(_) => (0, slip.number)
+  }
+}

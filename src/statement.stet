@@ -1,4 +1,5 @@
 // Writes out a shop's month. Devices that hold the same documents write the same statement.
+import printf
 import time
 import unicode
 import ./account { Account }
@@ -6,10 +7,11 @@ import ./books { AccountId }
 import ./documents { Note, Serial, Slip }
 import ./money { rupees }
 import ./scheme { percent }
+import ./source { Source }
 
-pub fn statement(id: AccountId, account: Account) -> Text {
+pub fn statement(id: AccountId, account: Account, source: Source) -> Text {
   var rows: List<List<Text>> = [["Date", "Document", "Purchases", "Credit", "Evidence"]]
-  for row in document_rows(account) { rows.push(row.cells) }
+  for row in document_rows(account, source) { rows.push(row.cells) }
 
   purchases = account.purchases()
   scheme = account.chain.scheme
@@ -17,56 +19,61 @@ pub fn statement(id: AccountId, account: Account) -> Text {
   rows.push(["", "Due at {percent(scheme.rate(purchases))}%", "", rupees(scheme.rebate(purchases))])
 
   lines = unicode.format_table(rows, [:left, :left, :right, :right])
-  "Shop {id.shop + 1}, {id.month}, in rupees\n{lines}"
+  "{printf.replace_control_chars(source.shop_name(id.shop))}, {id.month}, in rupees\n{lines}"
 }
 
 // `depth` is 0 for a slip, and for a note it's one more than that of the note that it follows.
-type Row { date: time.Date, depth: Int, serial: Serial, cells: List<Text> }
+type Row { date: time.Date, depth: Int, rank: (Int, Int), cells: List<Text> }
 
-fn document_rows(account: Account) -> List<Row> {
+fn document_rows(account: Account, source: Source) -> List<Row> {
   var rows = List<Row>(), depths = Map<Serial, Int>()
   for _, document in account.documents {
     match document {
-      :slip(slip) => rows.push(slip_row(slip))
+      :slip(slip) => rows.push(slip_row(slip, source))
       :note(note) => {
         depth = if note.follows is some(earlier) { depths[earlier] + 1 } else { 1 }
         depths[note.serial] = depth
-        rows.push(note_row(note, depth))
+        rows.push(note_row(note, depth, source))
       }
       :offset(offset) => {
         // It has no date of its own, and goes right below its note.
         some(:note(note)) = account.documents.get(:note(offset.note)) else panic("notes come first")
-        cells: List<Text> = ["", "  offset of {note_name(note.serial)}", "", rupees(offset.amount)]
-        rows.push(Row { date: note.date, depth: depths[note.serial], serial: note.serial, cells })
+        title = "  offset of {source.note_name(note.serial)}"
+        cells: List<Text> = ["", title, "", rupees(offset.amount)]
+        rows.push(Row { date: note.date, depth: depths[note.serial], rank: rank_of(note), cells })
       }
     }
   }
 
-  rows.sort_by(row => (row.date, row.depth, row.serial))
+  rows.sort_by(row => (row.date, row.depth, row.rank))
   rows
 }
 
-fn slip_row(slip: Slip) -> Row {
+fn slip_row(slip: Slip, source: Source) -> Row {
   title = if slip.kind is :order { "Order" } else { "Return" }
-  cells: List<Text> = ["{slip.date}", "{title} {slip_name(slip.serial)}", rupees(slip.value())]
-  Row { date: slip.date, depth: 0, serial: slip.serial, cells }
+  name = source.slip_name(slip.serial)
+  var cells: List<Text> = ["{slip.date}", "{title} {name}", rupees(slip.value())]
+  if slip.kind is :goods_returned and source.order_name(slip.serial) is some(order) {
+    cells.append(["", "against {order}"])
+  }
+
+  Row { date: slip.date, depth: 0, rank: source.slip_rank(slip.serial), cells }
 }
 
-fn note_row(note: Note, depth: Int) -> Row {
+fn note_row(note: Note, depth: Int, source: Source) -> Row {
   title = if note.amount < 0 { "Reversal" } else { "Credit note" }
   var evidence = List<Text>()
-  if note.follows is some(earlier) { evidence.push(note_name(earlier)) }
-  for slip in note.covers { evidence.push(slip_name(slip.serial)) }
+  if note.follows is some(earlier) { evidence.push(source.note_name(earlier)) }
+  for slip in note.covers { evidence.push(source.slip_name(slip.serial)) }
 
   cells: List<Text> = [
     "{note.date}",
-    "{title} {note_name(note.serial)}",
+    "{title} {source.note_name(note.serial)}",
     "",
     rupees(note.amount),
     "{evidence.join(" + ")} = {rupees(note.purchases)}",
   ]
-  Row { date: note.date, depth, serial: note.serial, cells }
+  Row { date: note.date, depth, rank: rank_of(note), cells }
 }
 
-fn slip_name(serial: Serial) -> Text { "D{serial.device + 1}-S{serial.number}" }
-fn note_name(serial: Serial) -> Text { "D{serial.device + 1}-N{serial.number}" }
+fn rank_of(note: Note) -> (Int, Int) { (note.serial.device, note.serial.number) }
