@@ -1,30 +1,48 @@
 import cli
 import io
 import time
+import ./diary_file { BadRow, parse_diary }
 import ./network { Faults, Percent }
 import ./scheme { Scheme, Slab }
 import ./simulation { Outcome, Plan }
 import ./source { Source }
-import ./statement { statement }
+import ./statement { month_totals, statement }
 import ./trade { Count }
 
 // Simulates salespeople's devices as they settle shops' rebates through offline days, repeats and
-// crashes, and prints each shop's reconciled statement.
+// crashes, or replays a diary of real trade, and prints each shop's reconciled statement.
 data Options {
-  seed: Int = 1,  // the same seed and options give the same run
-  devices: Count = 4,  // how many salespeople there are
-  shops: Count = 3,  // how many shops they share
-  start: time.Date = time.Date { year: 2026, month: 4, day: 1 },  // the first day of trade
-  days: Count = 30,  // how many days of trade
+  seed: Int? = none,  // the same seed and options give the same run (1 by default)
+  devices: Count? = none,  // how many salespeople there are (4 by default)
+  shops: Count? = none,  // how many shops they share (3 by default)
+  start: time.Date? = none,  // the first day of trade (2026-04-01 by default)
+  days: Count? = none,  // how many days of trade (30 by default)
   slabs: List<Slab>,  // a threshold and its rate, in place of 25000:1, 50000:2 and 100000:3.5
-  offline: Percent = 30,  // percent of days that a device is offline
-  crashes: Percent = 10,  // percent of days that a device crashes, in a save or at the day's end
-  repeats: Percent = 15,  // percent of slips and messages that come twice
-  loss: Percent = 10,  // percent of messages that are lost
-  delays: Percent = 20,  // percent of messages that are late, by up to four days
+  offline: Percent? = none,  // percent of days that a device is offline (30 by default)
+  // percent of days that a device crashes, in a save or at the day's end (10 by default)
+  crashes: Percent? = none,
+  repeats: Percent? = none,  // percent of slips and messages that come twice (15 by default)
+  loss: Percent? = none,  // percent of messages that are lost (10 by default)
+  delays: Percent? = none,  // percent of messages that are late, by up to four days (20 by default)
+  // settle the real trade in this CSV, of date,person,event,subject,number,rupees
+  diary: cli.File? = none,
 }
 
 Options is cli.Cli { slabs as "--slab RUPEES:PERCENT" }
+
+// Refuses an option that the run would ignore.
+fn Options.check_combination(self) {
+  if @diary is none { return }
+
+  if @start is not none or [@devices, @shops, @days].any(count => count is not none) {
+    fail cli.invalid("rebates", "--diary can't go with --devices, --shops, --start or --days")
+  }
+
+  chances = [@offline, @crashes, @repeats, @loss, @delays]
+  if @seed is not none or chances.any(chance => chance is not none) {
+    fail cli.invalid("rebates", "--diary can't go with --seed or a fault option")
+  }
+}
 
 fn scheme_from(slabs: [Slab]) -> Scheme {
   claim if succeeds and not slabs.is_empty() { is_permutation(result.slabs, slabs) }
@@ -36,32 +54,56 @@ fn scheme_from(slabs: [Slab]) -> Scheme {
 }
 
 fn plan_from(options: Options) -> Plan {
-  closing = options.start.plus_days(options.days)
+  options.check_combination()
+  file = options.diary else return with_faults(made_up_plan(options), options)
+  scheme = scheme_from(options.slabs)
+  Plan.of_diary(parse_diary(io.read(file.path())), scheme)
+}
+
+fn made_up_plan(options: Options) -> Plan {
+  start = options.start else time.Date { year: 2026, month: 4, day: 1 }
+  closing = start.plus_days(options.days else 30)
     else fail cli.invalid("rebates", "the run has to close before the year 10000")
   Plan {
-    seed: options.seed,
-    devices: options.devices,
-    source: :made_up(options.shops),
+    devices: options.devices else 4,
+    source: :made_up(options.shops else 3),
     scheme: scheme_from(options.slabs),
-    start: options.start,
+    start,
     closing,
-    faults: Faults { loss: options.loss, delays: options.delays, repeats: options.repeats },
-    offline: options.offline,
-    crashes: options.crashes,
   }
 }
 
-fn summary(outcome: Outcome) -> Text {
+fn with_faults(take plan: Plan, options: Options) -> Plan {
+  Plan {
+    ..plan,
+    seed: options.seed else 1,
+    faults: Faults {
+      loss: options.loss else 10,
+      delays: options.delays else 20,
+      repeats: options.repeats else 15,
+    },
+    offline: options.offline else 30,
+    crashes: options.crashes else 10,
+  }
+}
+
+fn summary(outcome: Outcome, source: Source) -> Text {
   traffic = outcome.traffic
   mishaps = outcome.mishaps
-  crashes = mishaps.crashes.with_noun("crash", "crashes")
-  """
-    Slips: {outcome.visits.size} taken, {mishaps.slips_entered_again} entered again
-    Messages: {traffic.sent} sent, {traffic.lost} lost, {traffic.delayed} late, {traffic.repeated} repeated
-    Devices: {mishaps.offline_days.with_noun("day", "days")} offline, {crashes}, {mishaps.crashes_in_saves.with_commas()} of them during a save
-    Every device holds these same documents, and the purchases match the shops' real trade.
+  var lines = if source is :diary(_) { month_totals(outcome.accounts()) } else { List<Text>() }
+  lines.push("Slips: {outcome.visits.size} taken, {mishaps.slips_entered_again} entered again")
+  if source is :made_up(_) {
+    crashes = mishaps.crashes.with_noun("crash", "crashes")
+    lines.append([
+      "Messages: {traffic.sent} sent, {traffic.lost} lost, {traffic.delayed} late, {traffic.repeated} repeated",
+      "Devices: {mishaps.offline_days.with_noun("day", "days")} offline, {crashes}, {mishaps.crashes_in_saves.with_commas()} of them during a save",
+    ])
+  }
 
-    """
+  lines.push(
+    "Every device holds these same documents, and the purchases match the shops' real trade."
+  )
+  "{lines.join("\n")}\n"
 }
 
 fn print_report(outcome: Outcome, source: Source) {
@@ -69,9 +111,12 @@ fn print_report(outcome: Outcome, source: Source) {
   claim if succeeds { io.with_stdout returned _ }
 
   accounts = outcome.accounts()
+  var ids = accounts.keys().sorted()
+  if source is :diary(_) { ids.sort_by(id => source.shop_name(id.shop)) }
+
   io.with_stdout(add => {
-    for id in accounts.keys().sorted() { add("{statement(id, accounts[id], source)}\n") }
-    add(summary(outcome))
+    for id in ids { add("{statement(id, accounts[id], source)}\n") }
+    add(summary(outcome, source))
   })
 }
 
@@ -103,12 +148,23 @@ fn main() -> u8 {
 
   claim never uses Stdout except [print_report, cli.read, cli.report]
 
-  // Once the options are accepted, the exit code says how the run went.
-  claim if not cli.report called {
+  // Once the options and any diary are accepted, the exit code says how the run went.
+  claim if plan_from returned _ {
     result == if print_report returned _ { 0 } else if print_report called { 3 } else { 1 }
   }
 
-  plan = plan_from(cli.read<Options>("rebates")) catch e { return cli.report(e) }
+  // Otherwise no statement is printed, and it's 2 for a diary that's refused.
+  claim before print_report(_, _) { plan_from returned _ }
+  claim plan_from returned _ or cli.report called or (io.read called and result == 2)
+
+  plan = plan_from(cli.read<Options>("rebates")) catch e {
+    return match e {
+      cli.Error(mistake) => cli.report(mistake)
+      io.Error(reason) => io.report(2, "rebates: the diary can't be read: {reason}")
+      BadRow(bad) => io.report(2, "rebates: line {bad.line} of the diary: {bad.reason}")
+    }
+  }
+
   outcome = simulation.run(plan) catch refusal {
     return io.report(1, "rebates: a device refused a document, since {refusal.message}")
   }

@@ -1,9 +1,9 @@
 // These tests run the real main on a simulated machine.
 import system { FakeLog, FakeStdout }
-import server/scenarios { run_command, start_command }
+import server/scenarios { CommandResult, run_command, start_command, write_file }
 import ./model { rebate_due, standard_slabs }
 import ./network { Traffic }
-import ./samples { Rung, rising_slabs }
+import ./samples { Rung, header, rising_slabs }
 import ./scheme { Rate }
 import ./simulation { Mishaps }
 
@@ -168,4 +168,198 @@ test "output that can't be written exits with 3"
     with Stdout = FakeStdout { lost: true }, Log = FakeLog.new() {
   expect conclude(default_outcome(), :made_up(3)) == 3
   expect Log.lines is [line] and line.starts_with("rebates: the output is incomplete: ")
+}
+
+fn settle(file: Str, options: Str = "") -> CommandResult {
+  write_file("diary.csv", file)
+  run_command("--diary diary.csv {options}")
+}
+
+fn expect_printed(result: CommandResult, output: Str) {
+  expect result == CommandResult { exit_code: 0, stdout: output }
+}
+
+fn expect_refused(result: CommandResult, reason: Str) {
+  expect result.exit_code == 2 and result.stdout == "" and result.stderr.contains(reason)
+}
+
+test "a diary's meetings and repeated slips decide who issues each note" with scenarios {
+  rows = """
+    2026-04-02,Ravi,order,Gupta Stores,INV-1,30000
+    2026-04-03,Asha,order,Gupta Stores,INV-2,20000
+    2026-04-03,Meena,meet,Ravi,,
+    2026-04-04,Asha,meet,Ravi,,
+    2026-04-06,Meena,order,Gupta Stores,INV-2,20000.00
+    2026-04-09,Asha,return,INV-1,R-1,0.01
+    """
+  output = """
+    Gupta Stores, 2026-04, in rupees
+    Date        Document              Purchases   Credit  Evidence
+    2026-04-02  Order INV-1           30,000.00
+    2026-04-02  Credit note Ravi-N1               300.00  INV-1 = 30,000.00
+    2026-04-03  Order INV-2           20,000.00
+    2026-04-04  Credit note Asha-N1               700.00  Ravi-N1 + INV-2 = 50,000.00
+    2026-04-06  Credit note Meena-N1              700.00  Ravi-N1 + INV-2 = 50,000.00
+                  offset of Meena-N1             -700.00
+    2026-04-09  Return R-1                -0.01           against INV-1
+    2026-04-09  Reversal Asha-N2                 -500.01  Asha-N1 + R-1 = 49,999.99
+                Net                   49,999.99   499.99
+                Due at 1%                         499.99
+
+    Total for 2026-04: 1 shop, purchases 49,999.99, credit 499.99
+    Slips: 3 taken, 1 entered again
+    Every device holds these same documents, and the purchases match the shops' real trade.
+
+    """
+  with_tool(() => expect_printed(settle("{header}\n{rows}\n"), output))
+}
+
+test "late returns and repeats count in the order's month, and each month has a total"
+    with scenarios {
+  rows = """
+    2026-04-29,Asha,order,Verma Kirana,INV-7,60000
+    2026-04-30,Asha,order,Das Traders,INV-8,24999.99
+    2026-05-02,Ravi,return,INV-7,R-1,15000.50
+    2026-05-02,Ravi,order,Verma Kirana,INV-9,100000
+    2026-05-03,Asha,order,Verma Kirana,INV-7,60000
+    2026-05-03,Ravi,return,INV-7,R-1,15000.5
+    """
+  output = """
+    Das Traders, 2026-04, in rupees
+    Date        Document     Purchases  Credit  Evidence
+    2026-04-30  Order INV-8  24,999.99
+                Net          24,999.99    0.00
+                Due at 0%                 0.00
+
+    Verma Kirana, 2026-04, in rupees
+    Date        Document              Purchases    Credit  Evidence
+    2026-04-29  Order INV-7           60,000.00
+    2026-04-29  Credit note Asha-N1              1,200.00  INV-7 = 60,000.00
+    2026-05-02  Return R-1           -15,000.50            against INV-7
+    2026-05-04  Reversal Asha-N2                  -750.01  Asha-N1 + R-1 = 44,999.50
+                Net                   44,999.50    449.99
+                Due at 1%                          449.99
+
+    Verma Kirana, 2026-05, in rupees
+    Date        Document               Purchases    Credit  Evidence
+    2026-05-02  Order INV-9          1,00,000.00
+    2026-05-02  Credit note Ravi-N1               3,500.00  INV-9 = 1,00,000.00
+                Net                  1,00,000.00  3,500.00
+                Due at 3.5%                       3,500.00
+
+    Total for 2026-04: 2 shops, purchases 69,999.49, credit 449.99
+    Total for 2026-05: 1 shop, purchases 1,00,000.00, credit 3,500.00
+    Slips: 4 taken, 2 entered again
+    Every device holds these same documents, and the purchases match the shops' real trade.
+
+    """
+  with_tool(() => expect_printed(settle("{header}\n{rows}\n"), output))
+}
+
+test "a diary can be as a spreadsheet saves it, and follows --slab" with scenarios {
+  rows = """
+    2026-06-01,Imran K,meet,Bala,,
+    2026-06-01, Bala ,order,"Das, Sons",B/17,10000
+    ,,,,,
+    2026-06-01,Imran K,order,"Das, Sons",K/4, 12000.5
+
+    2026-06-02,Bala,return,B/17,B/18,4000
+    2026-06-02,Bala,return,B/17,B/19,6000
+    """
+  output = """
+    Das, Sons, 2026-06, in rupees
+    Date        Document                Purchases  Credit  Evidence
+    2026-06-01  Order B/17              10,000.00
+    2026-06-01  Order K/4               12,000.50
+    2026-06-01  Credit note Imran K-N1              60.00  K/4 = 12,000.50
+    2026-06-01  Credit note Bala-N1                 50.00  B/17 = 10,000.00
+                  offset of Bala-N1                -50.00
+    2026-06-02  Return B/18             -4,000.00          against B/17
+    2026-06-02  Return B/19             -6,000.00          against B/17
+    2026-06-02  Reversal Bala-N2                   -50.00  Bala-N1 + B/18 = 6,000.00
+                  offset of Bala-N2                 50.00
+                Net                     12,000.50   60.00
+                Due at 0.5%                         60.00
+
+    Total for 2026-06: 1 shop, purchases 12,000.50, credit 60.00
+    Slips: 4 taken, 0 entered again
+    Every device holds these same documents, and the purchases match the shops' real trade.
+
+    """
+  file = "\u{feff}{header}\n{rows}\n".replace("\n", "\r\n")
+  with_tool(() => expect_printed(settle(file, "--slab 10000:0.5 --slab 20000:2.25"), output))
+}
+
+test "a diary may have no rows" with scenarios {
+  output = """
+    Slips: 0 taken, 0 entered again
+    Every device holds these same documents, and the purchases match the shops' real trade.
+
+    """
+  with_tool(() => expect_printed(settle("{header}\n"), output))
+}
+
+test "shops are sorted by character code, and their months and the totals by date" with scenarios {
+  rows = """
+    2026-12-01,Asha,order,das,1,1
+    2026-12-01,Asha,order,Shop 9,2,2
+    2027-01-01,Asha,order,Émile,3,4
+    2027-01-01,Asha,order,Shop 9,4,8
+    2027-01-01,Asha,order,Shop 10,5,16
+    """
+  with_tool(() => {
+    lines = settle("{header}\n{rows}").stdout.lines()
+    expect lines.filter(line => line.ends_with("in rupees") or line.starts_with("Total")) == [
+      "Shop 10, 2027-01, in rupees",
+      "Shop 9, 2026-12, in rupees",
+      "Shop 9, 2027-01, in rupees",
+      "das, 2026-12, in rupees",
+      "Émile, 2027-01, in rupees",
+      "Total for 2026-12: 2 shops, purchases 3.00, credit 0.00",
+      "Total for 2027-01: 3 shops, purchases 28.00, credit 0.00",
+    ]
+  })
+}
+
+test "a diary with a bad row is refused at the first one" with scenarios {
+  returns = """
+    2026-04-02,Asha,order,Gupta Stores,INV-1,30000
+    2026-04-03,Asha,return,INV-1,R-1,20000
+    2026-04-03,Ravi,return,INV-1,R-1,20000
+
+    2026-04-04,Ravi,return,INV-1,R-2,10000.01
+
+    """
+  numbers = """
+    2026-04-02,Asha,order,Gupta Stores,INV-1,30000
+    2026-04-03,Ravi,order,Das Traders,INV-1,30000
+    2026-04-01,Ravi,meet,Ravi,,
+
+    """
+  with_tool(() => {
+    expect_refused(settle("{header}\n{returns}"), "line 6 of the diary: it brings the order's")
+    expect_refused(settle("{header}\n{numbers}"), "line 3 of the diary: its number was used")
+    expect_refused(run_command("--diary missing.csv"), "the diary can't be read")
+  })
+}
+
+test "a diary refuses the options that it would ignore, even at their defaults" with scenarios {
+  file = "{header}\n2026-04-02,Asha,order,Gupta Stores,INV-1,30000\n"
+  with_tool(() => {
+    for option in ["--devices 4", "--shops 3", "--start 2026-04-01", "--days 30"] {
+      expect_refused(settle(file, option), "--diary can't go with --devices")
+    }
+
+    for option in [
+      "--seed 1", "--offline 30", "--crashes 10", "--repeats 15", "--loss 0", "--delays 20",
+    ] {
+      expect_refused(settle(file, option), "--seed or a fault option")
+    }
+  })
+}
+
+test "an option that's left out has the default that the help gives" with scenarios {
+  trade = "--seed 1 --devices 4 --shops 3 --start 2026-04-01 --days 30"
+  faults = "--offline 30 --crashes 10 --repeats 15 --loss 10 --delays 20"
+  with_tool(() => { expect run_command("") == run_command("{trade} {faults}") })
 }

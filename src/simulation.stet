@@ -12,7 +12,7 @@ import ./source { Source }
 import ./trade { Count, Trade, Visit }
 
 pub data Plan {
-  seed: Int,
+  seed: Int = 0,
   devices: Size,  // Only a diary with no rows has none.
   source: Source,
   scheme: Scheme,
@@ -33,7 +33,7 @@ pub fn Plan.of_diary(take diary: Diary, scheme: Scheme) -> Plan {
     start
   }
 
-  Plan { seed: 0, devices: diary.people.size, source: :diary(diary), scheme, start, closing }
+  Plan { devices: diary.people.size, source: :diary(diary), scheme, start, closing }
 }
 
 pub data Mishaps {

@@ -3,9 +3,9 @@ import printf
 import time
 import unicode
 import ./account { Account }
-import ./books { AccountId }
+import ./books { AccountId, Accounts }
 import ./documents { Note, Serial, Slip }
-import ./money { rupees }
+import ./money { Paise, rupees }
 import ./scheme { percent }
 import ./source { Source }
 
@@ -21,6 +21,25 @@ pub fn statement(id: AccountId, account: Account, source: Source) -> Text {
   lines = unicode.format_table(rows, [:left, :left, :right, :right])
   "{printf.replace_control_chars(source.shop_name(id.shop))}, {id.month}, in rupees\n{lines}"
 }
+
+// A line for each month, in order.
+pub fn month_totals(accounts: Accounts) -> List<Text> {
+  var totals = Map<time.YearMonth, Total>()
+  for id, account in accounts {
+    edit total = totals.get_or_insert(id.month, Total {})
+    total.shops += 1
+    total.purchases += account.purchases()
+    total.credit += account.net_credit()
+  }
+
+  totals.keys().sorted().map(month => {
+    Total { shops, purchases, credit } = totals[month]
+    noun = if shops == 1 { "shop" } else { "shops" }
+    "Total for {month}: {shops} {noun}, purchases {rupees(purchases)}, credit {rupees(credit)}"
+  })
+}
+
+type Total { shops: Int = 0, purchases: Paise = 0, credit: Paise = 0 }
 
 // `depth` is 0 for a slip, and for a note it's one more than that of the note that it follows.
 type Row { date: time.Date, depth: Int, rank: (Int, Int), cells: List<Text> }
