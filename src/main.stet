@@ -26,21 +26,25 @@ data Options {
   delays: Percent? = none,  // percent of messages that are late, by up to four days (20 by default)
   // settle the real trade in this CSV, of date,person,event,subject,number,rupees
   diary: cli.File? = none,
+  simulate: Bool = false,  // run the diary on the simulated network, in place of its meetings
 }
 
 Options is cli.Cli { slabs as "--slab RUPEES:PERCENT" }
 
 // Refuses an option that the run would ignore.
 fn Options.check_combination(self) {
-  if @diary is none { return }
+  if @diary is none {
+    if @simulate { fail cli.invalid("rebates", "--simulate needs --diary") }
+    return
+  }
 
   if @start is not none or [@devices, @shops, @days].any(count => count is not none) {
     fail cli.invalid("rebates", "--diary can't go with --devices, --shops, --start or --days")
   }
 
   chances = [@offline, @crashes, @repeats, @loss, @delays]
-  if @seed is not none or chances.any(chance => chance is not none) {
-    fail cli.invalid("rebates", "--diary can't go with --seed or a fault option")
+  if not @simulate and (@seed is not none or chances.any(chance => chance is not none)) {
+    fail cli.invalid("rebates", "--diary needs --simulate to go with --seed or a fault option")
   }
 }
 
@@ -57,7 +61,10 @@ fn plan_from(options: Options) -> Plan {
   options.check_combination()
   file = options.diary else return with_faults(made_up_plan(options), options)
   scheme = scheme_from(options.slabs)
-  Plan.of_diary(parse_diary(io.read(file.path())), scheme)
+  diary = parse_diary(io.read(file.path()))
+  if not options.simulate { return Plan.of_diary(diary, scheme) }
+
+  with_faults(Plan.of_diary(diary, scheme, :network), options)
 }
 
 fn made_up_plan(options: Options) -> Plan {
@@ -90,9 +97,9 @@ fn with_faults(take plan: Plan, options: Options) -> Plan {
 fn summary(outcome: Outcome, source: Source) -> Text {
   traffic = outcome.traffic
   mishaps = outcome.mishaps
-  var lines = if source is :diary(_) { month_totals(outcome.accounts()) } else { List<Text>() }
+  var lines = if source is :diary(_, _) { month_totals(outcome.accounts()) } else { List<Text>() }
   lines.push("Slips: {outcome.visits.size} taken, {mishaps.slips_entered_again} entered again")
-  if source is :made_up(_) {
+  if source is :made_up(_) | :diary(_, :network) {
     crashes = mishaps.crashes.with_noun("crash", "crashes")
     lines.append([
       "Messages: {traffic.sent} sent, {traffic.lost} lost, {traffic.delayed} late, {traffic.repeated} repeated",
@@ -112,7 +119,7 @@ fn print_report(outcome: Outcome, source: Source) {
 
   accounts = outcome.accounts()
   var ids = accounts.keys().sorted()
-  if source is :diary(_) { ids.sort_by(id => source.shop_name(id.shop)) }
+  if source is :diary(_, _) { ids.sort_by(id => source.shop_name(id.shop)) }
 
   io.with_stdout(add => {
     for id in ids { add("{statement(id, accounts[id], source)}\n") }

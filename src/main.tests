@@ -348,13 +348,17 @@ test "a diary refuses the options that it would ignore, even at their defaults" 
   with_tool(() => {
     for option in ["--devices 4", "--shops 3", "--start 2026-04-01", "--days 30"] {
       expect_refused(settle(file, option), "--diary can't go with --devices")
+      expect_refused(settle(file, "--simulate {option}"), "--diary can't go with --devices")
     }
 
     for option in [
       "--seed 1", "--offline 30", "--crashes 10", "--repeats 15", "--loss 0", "--delays 20",
     ] {
       expect_refused(settle(file, option), "--seed or a fault option")
+      expect settle(file, "--simulate {option}").exit_code == 0
     }
+
+    expect_refused(run_command("--simulate"), "--simulate needs --diary")
   })
 }
 
@@ -362,4 +366,55 @@ test "an option that's left out has the default that the help gives" with scenar
   trade = "--seed 1 --devices 4 --shops 3 --start 2026-04-01 --days 30"
   faults = "--offline 30 --crashes 10 --repeats 15 --loss 10 --delays 20"
   with_tool(() => { expect run_command("") == run_command("{trade} {faults}") })
+}
+
+test "a simulated diary runs from its first date to its last" with scenarios {
+  rows = """
+    2026-04-01,Asha,order,Gupta Stores,INV-1,25000
+    2026-04-03,Asha,order,Gupta Stores,INV-1,25000
+    2026-04-05,Asha,return,INV-1,R-1,25000
+    """
+  output = """
+    Gupta Stores, 2026-04, in rupees
+    Date        Document              Purchases   Credit  Evidence
+    2026-04-01  Order INV-1           25,000.00
+    2026-04-01  Credit note Asha-N1               250.00  INV-1 = 25,000.00
+    2026-04-05  Return R-1           -25,000.00           against INV-1
+    2026-04-05  Reversal Asha-N2                 -250.00  Asha-N1 + R-1 = 0.00
+                Net                        0.00     0.00
+                Due at 0%                           0.00
+
+    Total for 2026-04: 1 shop, purchases 0.00, credit 0.00
+    Slips: 2 taken, 1 entered again
+    Messages: 0 sent, 0 lost, 0 late, 0 repeated
+    Devices: 5 days offline, 0 crashes, 0 of them during a save
+    Every device holds these same documents, and the purchases match the shops' real trade.
+
+    """
+  with_tool(
+    () => expect_printed(
+      settle("{header}\n{rows}\n", "--simulate --offline 100 --crashes 0 --repeats 0"),
+      output,
+    )
+  )
+}
+
+test "a simulated diary's meetings are checked, and count for its people and dates" with scenarios {
+  options = "--simulate --offline 100 --crashes 100"
+  with_tool(() => {
+    meetings = "2026-04-01,Asha,meet,Ravi,,\n2026-04-10,Asha,meet,Meena,,"
+    expect settle("{header}\n{meetings}", options).stdout.contains("30 days offline, 30 crashes")
+    expect settle(header, options).stdout.contains("0 days offline, 0 crashes")
+    expect_refused(settle("{header}\n2026-04-01,Asha,meet,Asha,,", options), "line 2")
+  })
+}
+
+test "the seed and each fault option reach a simulated diary" with scenarios {
+  file = "{header}\n2026-04-01,Asha,order,Das,A,30000\n2026-05-30,Ravi,order,Das,A,30000"
+  option =
+    each("--seed 2", "--offline 70", "--crashes 70", "--repeats 70", "--loss 70", "--delays 70")
+  with_tool(() => {
+    changed = settle(file, "--simulate {option}")
+    expect changed.exit_code == 0 and changed != settle(file, "--simulate")
+  })
 }

@@ -8,7 +8,7 @@ import ./documents { DeviceId }
 import ./money { Paise }
 import ./network { Faults, Message, Network, Percent, Traffic, happens }
 import ./scheme { Scheme }
-import ./source { Source }
+import ./source { Contact, Source }
 import ./trade { Count, Trade, Visit }
 
 pub data Plan {
@@ -24,7 +24,7 @@ pub data Plan {
 }
 
 // A plan with no faults, for the diary's people and dates.
-pub fn Plan.of_diary(take diary: Diary, scheme: Scheme) -> Plan {
+pub fn Plan.of_diary(take diary: Diary, scheme: Scheme, contact: Contact = :meetings) -> Plan {
   // With no rows there are no days of trade, and it doesn't matter when.
   start = diary.steps.first()?.date else time.Date { year: 1970, month: 1, day: 1 }
   closing = if diary.steps.last() is some(last) {
@@ -33,7 +33,7 @@ pub fn Plan.of_diary(take diary: Diary, scheme: Scheme) -> Plan {
     start
   }
 
-  Plan { devices: diary.people.size, source: :diary(diary), scheme, start, closing }
+  Plan { devices: diary.people.size, source: :diary(diary, contact), scheme, start, closing }
 }
 
 pub data Mishaps {
@@ -122,7 +122,7 @@ pub fn run(plan: Plan) -> Outcome {
   var world = World.new(plan)
   visits = match plan.source {
     :made_up(shops) => world.run_made_up(shops)
-    :diary(diary) => world.run_diary(diary)
+    :diary(diary, contact) => world.run_diary(diary, contact)
   }
 
   world.reconcile()
@@ -157,8 +157,12 @@ fn World.run_made_up(edit self, shops: Count) -> List<Visit> {
 }
 
 // Returns the slips that were taken, each once.
-fn World.run_diary(edit self, diary: Diary) -> List<Visit> {
-  @replay(diary.steps)
+fn World.run_diary(edit self, diary: Diary, contact: Contact) -> List<Visit> {
+  match contact {
+    :meetings => @replay(diary.steps)
+    :network => @simulate(diary.steps)
+  }
+
   @mishaps.slips_entered_again += diary.repeats()
   diary.entries.map(entry => entry.visit)
 }
@@ -183,6 +187,20 @@ fn World.hear(edit self, id: DeviceId, peer: DeviceId) {
   batch = @nodes[peer].device.answer(@nodes[id].device.request(peer))
   @nodes[id].device.receive(peer, batch, @today)
   @nodes[id].device.save()
+}
+
+// Runs every day, even one with no rows. The network takes the place of the meetings.
+fn World.simulate(edit self, steps: [Step]) {
+  var next = 0
+  while @today < @plan.closing {
+    var todays = List<Visit>()
+    while steps.get(next) is some(step) and step.date == @today {
+      if step.action is :visit(visit) { todays.push(visit) }
+      next += 1
+    }
+
+    @run_day(todays)
+  }
 }
 
 fn World.run_day(edit self, visits: [Visit]) {

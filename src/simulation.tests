@@ -252,8 +252,12 @@ test "the closing check notices an account that only one device has, or that it 
 }
 
 // Who issued each note, on which day of the month, and for how much.
-fn notes_from(rows: [Row]) -> List<(DeviceId, Int, Paise)> {
-  outcome = run(Plan.of_diary(diary_of(rows), Scheme.standard()))
+fn notes_from(
+  rows: [Row],
+  contact: Contact = :meetings,
+  offline: Percent = 0,
+) -> List<(DeviceId, Int, Paise)> {
+  outcome = run(Plan { ..Plan.of_diary(diary_of(rows), Scheme.standard(), contact), offline })
   expect_exact(outcome, standard_slabs)
 
   var notes = List<(DeviceId, Int, Paise)>()
@@ -290,8 +294,19 @@ test "a slip that someone else enters again reaches their device on that day" {
   expect notes_from(two_halves() + [again]) == [(1, 5, 300_00)]
 }
 
+test "on the network, devices hear without a meeting, and a meeting moves nothing" {
+  rows = two_halves() + [meeting(day(2), "Ravi", "Asha")]
+  expect notes_from(rows, :network) == [(0, 1, 300_00)]
+  expect notes_from(rows, :network, offline: 100) == [(0, 3, 300_00)]
+}
+
+test "on the network too, a slip that someone else enters again reaches their device" {
+  again = sale(day(5), "Ravi", "Gupta", "A", 15_000_00)
+  expect notes_from(two_halves() + [again], :network, offline: 100) == [(1, 5, 300_00)]
+}
+
 test "a diary with no slips reconciles, with or without people" {
   diary = diary_of(each<List<Row>>([], [meeting(day(1), "Asha", "Ravi")]))
-  outcome = run(Plan.of_diary(diary, Scheme.standard()))
+  outcome = run(Plan.of_diary(diary, Scheme.standard(), each(Contact.all)))
   expect outcome.discrepancy() is none and outcome.accounts().is_empty()
 }

@@ -4,26 +4,29 @@ import ./diary { Diary }
 import ./documents { Serial }
 import ./trade { Count }
 
-pub type Source = made_up(shops: Count) | diary(Diary)
+pub type Source = made_up(shops: Count) | diary(Diary, Contact)
+
+// How a diary's devices hear from each other before the closing day.
+pub type Contact = meetings | network
 
 pub fn Source.shop_name(self, shop: ShopId) -> Text {
   match self {
     :made_up(_) => "Shop {shop + 1}"
-    :diary(diary) => diary.shops.key_at(shop)
+    :diary(diary, _) => diary.shops.key_at(shop)
   }
 }
 
 pub fn Source.slip_name(self, slip: Serial) -> Text {
   match self {
     :made_up(_) => "D{slip.device + 1}-S{slip.number}"
-    :diary(diary) => diary.entries[slip.number].details.number
+    :diary(diary, _) => diary.entries[slip.number].details.number
   }
 }
 
 pub fn Source.note_name(self, note: Serial) -> Text {
   match self {
     :made_up(_) => "D{note.device + 1}-N{note.number}"
-    :diary(diary) => "{diary.people.key_at(note.device)}-N{note.number}"
+    :diary(diary, _) => "{diary.people.key_at(note.device)}-N{note.number}"
   }
 }
 
@@ -31,7 +34,7 @@ pub fn Source.note_name(self, note: Serial) -> Text {
 pub fn Source.order_name(self, returned: Serial) -> Text? {
   match self {
     :made_up(_) => none
-    :diary(diary) => diary.entries[returned.number].details.subject
+    :diary(diary, _) => diary.entries[returned.number].details.subject
   }
 }
 
@@ -39,6 +42,6 @@ pub fn Source.order_name(self, returned: Serial) -> Text? {
 pub fn Source.slip_rank(self, slip: Serial) -> (Int, Int) {
   match self {
     :made_up(_) => (slip.device, slip.number)
-    :diary(_) => (0, slip.number)
+    :diary(_, _) => (0, slip.number)
   }
 }
