@@ -1,4 +1,5 @@
-import ./samples { april, day, diary_of, meeting, return_row, sale }
+import ./model { may_follow }
+import ./samples { Jotting, april, day, diary_of, meeting, return_row, sale }
 
 const may_2 = time.Date { year: 2026, month: 5, day: 2 }
 
@@ -72,4 +73,17 @@ test "a row that conflicts with those above is refused, and changes nothing" {
   var diary = copy before
   expect diary.add(row) fails found and found == expected
   expect diary == before
+}
+
+test "a diary takes just the rows that a plain model does" (pages: [List<Jotting>; 6]) {
+  var diary = Diary.new(), rows = List<Row>()
+  for jotting in pages.flat_map(page => page) {
+    row = jotting.row(rows)
+    if may_follow(rows, row) {
+      diary.add(row)
+      rows.push(row)
+    } else {
+      expect diary.add(row) fails _
+    }
+  }
 }

@@ -1,9 +1,10 @@
 // These tests run the real main on a simulated machine.
 import system { FakeLog, FakeStdout }
 import server/scenarios { CommandResult, run_command, start_command, write_file }
-import ./model { rebate_due, standard_slabs }
+import ./diary { Row }
+import ./model { first_uses, may_follow, rebate_due, standard_slabs, statements_for }
 import ./network { Traffic }
-import ./samples { Rung, header, rising_slabs }
+import ./samples { Jotting, Rung, header, rising_slabs }
 import ./scheme { Rate }
 import ./simulation { Mishaps }
 
@@ -23,7 +24,7 @@ fn add_up(output: Str) -> List<(Text, Int, Int)> {
         purchases = 0
         credit = 0
       }
-      [_, "Order" | "Return", _, amount] => purchases += paise(amount)
+      [_, "Order" | "Return", _, amount, ..] => purchases += paise(amount)
       [_, "Credit", "note", _, amount, ..] => credit += paise(amount)
       [_, "Reversal", _, amount, ..] | ["offset", "of", _, amount] => credit += paise(amount)
       ["Net", net_purchases, net_credit] => {
@@ -416,5 +417,50 @@ test "the seed and each fault option reach a simulated diary" with scenarios {
   with_tool(() => {
     changed = settle(file, "--simulate {option}")
     expect changed.exit_code == 0 and changed != settle(file, "--simulate")
+  })
+}
+
+fn file_of(rows: [Row]) -> Text {
+  var file = "{header}\n"
+  for row in rows {
+    rest = match row.event {
+      :slip(slip) => {
+        event = if slip.kind is :order { "order" } else { "return" }
+        "{event},{slip.subject},{slip.number},{slip.price / 100}.{(slip.price % 100).zero_pad(2)}"
+      }
+      :meet(other) => "meet,{other},,"
+    }
+
+    file.add("{row.date},{row.person},{rest}\n")
+  }
+
+  file
+}
+
+test "each slip of a diary counts once, and no meeting or fault changes a shop's credit" (
+  pages: [List<Jotting>; 6],
+  seed: u16,
+  chances: [Percent; 5],
+) with scenarios {
+  var rows = List<Row>()
+  for jotting in pages.flat_map(page => page) {
+    row = jotting.row(rows)
+    if may_follow(rows, row) { rows.push(row) }
+  }
+
+  slip_rows = rows.filter(row => row.event is :slip(_))
+  taken = first_uses(rows).size
+  [offline, crashes, repeats, loss, delays] = chances
+  faults =
+    "--offline {offline} --crashes {crashes} --repeats {repeats} --loss {loss} --delays {delays}"
+  with_tool(() => {
+    met = settle(file_of(rows))
+    expect met.stdout.contains("Slips: {taken} taken, {slip_rows.size - taken} entered again")
+
+    unmet = settle(file_of(slip_rows))
+    rough = settle(file_of(rows), "--simulate --seed {seed} {faults}")
+    for result in [met, unmet, rough] {
+      expect result.exit_code == 0 and add_up(result.stdout) == statements_for(rows, standard_slabs)
+    }
   })
 }

@@ -1,5 +1,6 @@
-// The spec's rules, written the slow and obvious way, from the documents alone.
+// The spec's rules, written the slow and obvious way, from the documents or a diary's rows alone.
 import ./books { AccountId, Record }
+import ./diary { Details, Row }
 import ./documents { Note, Slip }
 import ./scheme { Slab }
 
@@ -72,4 +73,49 @@ pub fn expect_reconciled(journal: [Record], slips: [(AccountId, Slip)], slabs: [
       expect notes.sum(note => note.covers.count(each => each == slip)) <= 1
     }
   }
+}
+
+// The rows that are the first to use their number.
+pub fn first_uses(rows: [Row]) -> List<(Row, Details)> {
+  var firsts = List<(Row, Details)>()
+  for row in rows {
+    if row.event is :slip(slip) and firsts.all(((_, first)) => first.number != slip.number) {
+      firsts.push((row, slip))
+    }
+  }
+
+  firsts
+}
+
+pub fn may_follow(above: [Row], row: Row) -> Bool {
+  if above.any(earlier => earlier.date > row.date) { return false }
+  :slip(slip) = row.event else return row.event != :meet(row.person)
+
+  slips = first_uses(copy above + [row]).map(((_, first)) => first)
+  if not slips.has(slip) { return false }
+  if slip.kind is :order { return true }
+
+  returns = slips.filter(other => other.kind is :goods_returned and other.subject == slip.subject)
+  slips.any(
+    order => order.kind is :order
+      and order.number == slip.subject
+      and order.price >= returns.sum(each => each.price)
+  )
+}
+
+// Each statement's title, purchases and credit, which don't depend on who did or heard what.
+pub fn statements_for(rows: [Row], slabs: [Slab]) -> List<(Text, Int, Int)> {
+  firsts = first_uses(rows)
+  var bought = Map<Text, Int>()
+  for (row, order) in firsts {
+    if order.kind is not :order { continue }
+
+    edit total = bought.get_or_insert("{order.subject}, {row.date.year_month()}, in rupees", 0)
+    total += order.price
+    for (_, other) in firsts {
+      if other.kind is :goods_returned and other.subject == order.number { total -= other.price }
+    }
+  }
+
+  bought.map((title, total) => (title, total, rebate_due(slabs, total))).sorted()
 }

@@ -61,3 +61,37 @@ pub fn diary_of(rows: [Row]) -> Diary {
 }
 
 pub const header = "date,person,event,subject,number,rupees"
+
+// Few names and amounts, so that generated rows often repeat, clash and land on thresholds.
+pub type Pick = Int where 0 <= it <= 3
+
+pub table Wait | days: Int {
+  same_day     | 0
+  next_day     | 1
+  weeks        | 20
+  day_before   | -1
+}
+
+pub type Doing =
+  | sell(shop: Bool, number: Pick, Pick)
+  | take_back(order: u8, number: u8, Pick)
+  | repeat(u8)
+  | meet(Pick)
+
+pub data Jotting { wait: Wait, person: Pick, doing: Doing }
+
+// The row that a jotting comes to, below these. It may well be a bad one.
+pub fn Jotting.row(self, above: [Row]) -> Row {
+  date = (above.last()?.date else day(25)).plus_days(@wait.days) else panic("it's 2026 or so")
+  person = "P{@person}"
+  prices = [1, 12_500_00, 25_000_00, 74_999_99]
+  match @doing {
+    :sell(shop, number, price) =>
+      sale(date, person, if shop { "Shop A" } else { "Shop B" }, "S{number}", prices[price])
+    :take_back(order, number, price) =>
+      return_row(date, person, "S{order % 4}", "S{number % 12}", prices[price])
+    :repeat(which) if not above.is_empty() => Row { ..above[Int(which) % above.size], date, person }
+    :repeat(_) => sale(date, person, "Shop A", "S0", 50_000_00)
+    :meet(other) => meeting(date, person, "P{other}")
+  }
+}

@@ -30,3 +30,36 @@ expect_exact --days 3650
 expect_exact --devices 8 --shops 50 --offline 100
 expect_exact --devices 8 --shops 50 --offline 0 --loss 100
 expect_exact --devices 8 --shops 50 --offline 0 --delays 100 --repeats 100 --crashes 100
+
+# A month of 10,000 slips and 1,000 meetings among 10 people, for this many shops. Every fifth slip
+# returns part of the order above it.
+write_diary() {
+  awk -v shops="$1" '
+    function below(n) { state = (state * 16807) % 2147483647; return state % n }
+    BEGIN {
+      state = 1
+      print "date,person,event,subject,number,rupees"
+      for (n = 1; n <= 10000; n++) {
+        person = below(10)
+        row = sprintf("2026-04-%02d,P%d", 1 + int((n - 1) * 30 / 10000), person)
+        if (n % 5 == 0) print row ",return,S" (n - 1) ",S" n "," (1 + below(2000))
+        else print row ",order,Shop " (n <= 2 * shops ? int(n / 2) % shops : below(shops)) ",S" n "," (2000 + below(60000)) ".25"
+        if (n % 10 == 0) print row ",meet,P" (person + 1 + below(9)) % 10 ",,"
+      }
+    }
+  ' > diary.csv
+}
+
+for shops in 1000 1; do
+  write_diary "$shops"
+  purchases=$(awk -F, '$3 == "order" { sum += $6 } $3 == "return" { sum -= $6 } END { printf "%.2f", sum }' diary.csv)
+
+  expect_exact --diary diary.csv
+  grep -qx 'Slips: 10000 taken, 0 entered again' out
+  grep '^Total' out > total
+  grep -q "^Total for 2026-04: $shops shop" total
+  tr -d , < total | grep -q " purchases $purchases "
+
+  expect_exact --diary diary.csv --simulate
+  grep '^Total' out | cmp - total
+done
