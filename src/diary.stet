@@ -41,10 +41,95 @@ pub type Diary {
   places: Map<Text, Size> = Map(),         // Each entry's position, by the diary's own number.
   returned: Map<Text, Paise> = Map(),      // By the order's number.
 }
+  // A number names one slip.
+  claim every at, entry in @entries {
+    @places.get(entry.details.number) == at and entry.visit.slip.serial.number == at
+  }
+  claim every number, at in @places { at < @entries.size and @entries[at].details.number == number }
+  claim every entry in @entries { is_as_written(entry, @entries, @shops) }
+  // Whoever enters a slip, and whenever, it's the same document in the same account.
+  claim every step in @steps {
+    if step.action is :visit(visit) {
+      @entries.get(visit.slip.serial.number) is some(entry)
+        and entry.visit.slip == visit.slip
+        and entry.visit.account == visit.account
+    }
+  }
+  // An order's returns never come to more than the order.
+  claim every entry in @entries {
+    returns_against(@entries, entry.details.number) <= entry.details.price
+  }
+  claim every number: Text {
+    (@returned.get(number) else 0) == returns_against(@entries, number)
+  }
+
+// The slip has its row's kind and amount. An order is in its shop's account for its own month, and
+// a return is in its order's.
+spec fn is_as_written(entry: Entry, entries: [Entry], shops: Set<Text>) -> Bool {
+  Visit { account, slip, .. } = entry.visit
+  slip.kind == entry.details.kind and slip.price == entry.details.price and match slip.kind {
+    :order => shops.keys().get(account.shop) == entry.details.subject
+      and account.month == slip.date.year_month()
+    :goods_returned => any order in entries {
+      order.details.kind is :order
+        and order.details.number == entry.details.subject
+        and order.visit.account == account
+    }
+  }
+}
+
+spec fn returns_against(entries: [Entry], number: Str) -> Int {
+  entries.sum(
+    entry => if entry.details.kind is :goods_returned and entry.details.subject == number {
+      entry.details.price
+    } else {
+      0
+    }
+  )
+}
+
+// The slip is a repeat, a new order, or a new return that its order has room for.
+spec fn fits(details: Details, entries: [Entry]) -> Bool {
+  if any entry in entries { entry.details.number == details.number } {
+    return any entry in entries { entry.details == details }
+  }
+
+  details.kind is :order or any order in entries {
+    order.details.kind is :order
+      and order.details.number == details.subject
+      and returns_against(entries, details.subject) + details.price <= order.details.price
+  }
+}
+
+spec fn Diary.has_room_for(self, row: Row) -> Bool {
+  if @steps.last() is some(above) and row.date < above.date { return false }
+
+  row.date.plus_days(1) is not none and match row.event {
+    :slip(details) => fits(details, @entries)
+    :meet(other) => other != row.person
+  }
+}
 
 pub fn Diary.new() -> Diary { Diary {} }
 
 pub fn Diary.add(edit self, row: Row) {
+  claim fails == not (old self).has_room_for(row)
+  claim if fails { identical(self, old self) }
+
+  // No earlier row changes, so a slip keeps its first date and month.
+  claim (old @entries).is_prefix_of(@entries) and (old @steps).is_prefix_of(@steps)
+  claim if succeeds { @steps.size == old @steps.size + 1 }
+
+  // A row adds its own slip if that's new, and nothing else.
+  claim every entry in @entries[old @entries.size..] {
+    row.event == :slip(entry.details) and entry.visit.slip.date == row.date
+  }
+
+  claim if succeeds and row.event is :slip(details) {
+    @steps.last()?.action is some(:visit(visit))
+      and @entries[visit.slip.serial.number].details == details
+  }
+
   if @conflict(row) is some(conflict) { fail conflict }
 
   person = enroll(edit @people, row.person)
@@ -87,6 +172,8 @@ fn Diary.slip_conflict(self, details: Details) -> Conflict? {
 
 // The visit that first entered this slip, which is this one if the slip is new.
 fn Diary.first_visit(edit self, details: Details, person: DeviceId, date: time.Date) -> Visit {
+  proved require fits(details, @entries)
+
   if @places.get(details.number) is some(at) { return @entries[at].visit }
 
   account = match details.kind {
