@@ -61,6 +61,10 @@ spec fn same_documents(books: Books, other: Books) -> Bool {
   }
 }
 
+spec fn bought_in(visits: [Visit], id: AccountId) -> Int {
+  visits.sum(visit => if visit.account == id { visit.slip.value() } else { 0 })
+}
+
 const no_accounts: Accounts = Map()
 
 // The first device's accounts, which all the others hold too if there's no discrepancy.
@@ -74,6 +78,18 @@ pub fn Outcome.discrepancy(self) -> Discrepancy? {
     every device in @devices { same_documents(device.books, @devices[0].books) }
   }
 
+  // So each shop's credit follows from the trade and the scheme, whatever else happened.
+  claim if result is none {
+    every id, account in @accounts() {
+      account.purchases() == bought_in(@visits, id)
+        and account.net_credit() == @devices[0].books.scheme.rebate(account.purchases())
+    }
+  }
+
+  claim if result is none {
+    every visit in @visits { @accounts().has(visit.account) }
+  }
+
   accounts = @accounts()
   for device in @devices {
     if device.books.accounts.size != accounts.size { return :devices_differ }
@@ -84,9 +100,19 @@ pub fn Outcome.discrepancy(self) -> Discrepancy? {
   }
 
   var bought = Map<AccountId, Paise>()
-  for visit in @visits { bought.get_or_insert(visit.account, 0) += visit.slip.value() }
-  recorded = Map.of_pairs(accounts.map((id, account) => (id, account.purchases())))
-  if recorded != bought { :wrong_purchases } else { none }
+  for at, visit in @visits {
+    invariant every id: AccountId { (bought.get(id) else 0) == bought_in(@visits[..at], id) }
+    invariant every done in @visits[..at] { accounts.has(done.account) }
+
+    if not accounts.has(visit.account) { return :wrong_purchases }
+    bought.get_or_insert(visit.account, 0) += visit.slip.value()
+  }
+
+  for id, account in accounts {
+    if bought.get(id) != account.purchases() { return :wrong_purchases }
+  }
+
+  none
 }
 
 const rounds_per_day = 3
@@ -117,6 +143,11 @@ pub fn run(plan: Plan) -> Outcome {
   claim if succeeds { result.devices.size == plan.devices }
   claim if succeeds {
     every device in result.devices { device.books.scheme == plan.scheme }
+  }
+
+  // The trade that the closing check goes by has each of a diary's slips once.
+  claim if succeeds and plan.source is :diary(diary, _) {
+    result.visits == diary.entries.map(entry => entry.visit)
   }
 
   var world = World.new(plan)

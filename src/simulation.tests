@@ -238,6 +238,14 @@ test "the closing check notices a device that's ahead, and a slip that no device
   expect outcome.discrepancy() == :devices_differ
 }
 
+test "the closing check notices a shop that the devices or the trade lack, even at a net of zero" {
+  rows = [sale(day(1), "Asha", "Gupta", "A", 500), return_row(day(1), "Asha", "A", "R", 500)]
+  outcome = run(Plan.of_diary(diary_of(rows), Scheme.standard()))
+  expect outcome.discrepancy() is none
+  expect Outcome { ..outcome, visits: [] }.discrepancy() == :wrong_purchases
+  expect Outcome { ..outcome, devices: [] }.discrepancy() == :wrong_purchases
+}
+
 test "the closing check notices an account that only one device has, or that it alone lacks" {
   var outcome = run(calm(1, 3))
   odd = each(0..3)
