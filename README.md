@@ -3,12 +3,14 @@
 Several salespeople sell to the same shop, whose monthly rebate rate rises with its purchases. Their
 devices work offline, and each issues credit notes and reversals by itself. When they meet, notes
 that overlap are offset, so the shop gets its rebate exactly once. This program has the rules that
-each device follows, and a command that runs them on a simulated network.
+each device follows, and a command that runs them on made-up trade or on a diary of real trade.
 
     stet build                                       # writes tmp/main
     tmp/main                                         # 4 devices, 3 shops, 30 days
     tmp/main --seed 7 --days 61 --offline 60 --crashes 40 --repeats 50
     tmp/main --slab 10000:0.5 --slab 75000:2.25      # your own thresholds and rates
+    tmp/main --diary april.csv                       # real trade and meetings
+    tmp/main --diary april.csv --simulate --loss 50  # the same trade on the simulated network
     tmp/main --help
 
 It prints a statement for each shop and month. In this part of the default run, devices D1 and D2
@@ -22,7 +24,23 @@ both corrected the same error, and one of their notes was offset:
 
 The last column is a note's evidence: the note that it follows, the order and return slips that it
 adds, and the purchases that they come to. The exit code is 1 if the devices fail to reconcile, 2
-for a bad option and 3 if the statements can't be written. A closed pipe ends it with 141.
+for a bad option or diary, and 3 if the statements can't be written. A closed pipe ends it with 141.
+
+## A diary
+A diary is a CSV file in UTF-8, as a spreadsheet saves it:
+
+    date,person,event,subject,number,rupees
+    2026-04-02,Asha,order,Gupta Stores,INV-1,30000
+    2026-04-05,Ravi,return,INV-1,R-1,6000.50
+    2026-04-06,Asha,meet,Ravi,,
+
+An order's subject is its shop, a return's is the number of its order, and a meeting's is the other
+person. Each person has a device. Devices are in touch only at meetings, and on the day after the
+last row, when they all reconcile. With `--simulate`, the simulated network takes the place of the
+meetings, under `--seed` and the fault options.
+
+The statements use the diary's names, and end with a total for each month. If a row is bad, no
+statement is printed, and the message gives the row's line. NOTES.md has the rules for rows.
 
 ## How it works
 - When a shop's credit differs from the rebate due on the slips that a device has, the device issues
@@ -35,6 +53,9 @@ for a bad option and 3 if the statements can't be written. A closed pipe ends it
   one note only once. So a finite number of slips allows only a finite number of notes.
 - Devices save before they share, and read each other's journals from where they left off
   (src/device.stet). They trust each other not to lie, and their disks to keep what was saved.
+- A diary's rows are all checked before any device sees one. That's where a repeated row is matched
+  to its slip and a return to its order, since a device may not have heard of either
+  (src/diary.stet).
 
 ## What's proved
 These hold provided that the call returns and doesn't panic. The numbers are the rules in NOTES.md.
@@ -66,23 +87,38 @@ whatever their clocks say (src/fleet.stet):
   notes for it, each with at most one offset (4). That shows that corrections stop, but not how
   soon.
 
+**Of a diary,** for any rows, once their cells have been read:
+- A number names one slip. Every row that enters it gives the same document, with its first date,
+  for the same shop's month, whoever the person is (5).
+- A slip has its row's amount. An order is in its own shop and month, and a return is in its
+  order's (5).
+- An order's returns never come to more than the order (7).
+- A row is refused exactly when its date goes back or has no next day, its number was used for
+  something else, it returns more than is left of an earlier order or names none, or its person
+  meets themselves.
+
 **Of the command:**
 - Every device uses the slabs that were read from the options.
 - Statements are printed only after the closing check has found that all the devices hold the same
-  documents. Once the options are accepted, the exit code is 0 if printing succeeded, 3 if it failed,
-  and 1 if the run didn't get that far.
-- The simulation counts a slip as entered again only when it really enters one more. Printing that
-  count is only tested.
+  documents. Once the options and any diary are accepted, the exit code is 0 if printing succeeded,
+  3 if it failed, and 1 if the run didn't get that far.
+- The closing check passes only if each shop's month has the purchases of the run's trade, and the
+  rebate due on them as its net credit. For a diary, that trade is each of its slips, once. So no
+  meeting or fault can change the credit of a run that passes (8). That's checked on every run, and
+  that every run passes is only tested.
+- A simulated day counts a slip as entered again only when it really enters one more. Adding a
+  diary's repeated rows to that count, and printing it, are only tested.
 
 ## Where the proofs stop
 - The proofs about many devices are of a Fleet, which calls the real devices and delivers any stretch
   of a saved journal. The command's simulation makes the same calls, but isn't proved to be a Fleet.
-- Nothing covers a device that lies, or a disk that loses what was saved. A wiped device has to come
-  back under a new number, or its peers can skip its records without noticing.
+- Nothing covers a device that lies, or a disk that loses what was saved. Devices are taken to be
+  honest, to share one scheme and never to be wiped.
 - It isn't proved that devices do come to agree, since one could refuse another's new documents.
   That they accept them is only tested. They do refuse them if their slabs differ.
-- An account is one shop's month, and the proofs trust whoever enters a slip to choose the right
-  one. A slip that's entered in two accounts counts in both.
+- An account is one shop's month, and a device trusts its caller to choose the right one for a slip,
+  and to keep returns within their orders. A diary is proved to do both. For made-up trade, they're
+  only tested.
 - The claims share a few small functions with the code, which say what a document's number is and
   what it adds to the totals, such as that a return subtracts its price. Those are only tested.
 
@@ -90,8 +126,8 @@ whatever their clocks say (src/fleet.stet):
 - A restart panics if its own journal is refused, so it never carries on with a part of it. That
   this doesn't happen is only tested. The same goes for issuing a note whose number is already in
   its account.
-- Before a run prints, it checks that the devices agree and that their purchases match the simulated
-  trade.
+- Before a run prints, it checks that the devices agree and that their purchases match the trade,
+  whether that's made up or a diary's.
 
 ## What's only tested
 - That devices reconcile in a few rounds, on the documents that a plain model expects. The tests try
@@ -101,10 +137,17 @@ whatever their clocks say (src/fleet.stet):
 - The rest of the simulation: that an offline device neither asks, answers nor hears, that a crash
   can cut a save anywhere, that the network loses, delays and repeats messages, and that each fault
   strikes as often as its option says.
-- Reading the options, the default slabs, the check of the purchases against the trade, and the
-  printed statements, whose rows the tests add up again.
+- Reading a diary's CSV, dates and amounts, and the line that's given for a bad row.
+- Which device a diary's row goes to and on which day, how people rank, and who hears what at a
+  meeting. Generated diaries are compared with a plain model's purchases and credit, with their
+  meetings, without them, and under faults.
+- Reading the options, the default slabs, the monthly totals, and the printed statements, whose rows
+  the tests add up again.
 
 ## Size
+A diary of 10,000 slips and 1,000 meetings, among 10 people and 1,000 shops, takes about a second,
+or two to three with `--simulate`. Each person is a device, so the times below apply to people too.
+
 A month of 1,000 shops takes about a second on 10 devices. On 40 it takes about 30 seconds and
 1.6 GB, since each device reads every record again from each peer. A year of 500 shops on 10 devices
 takes about 20 seconds and 1 GB, since every device keeps every record and replays them all after a

@@ -12,7 +12,8 @@ claims permit. No credit was wrong, and no device refused an honest peer or its 
 since the device has slips to save every day. It gave 101. Offline devices fell as far short.
 
 **For the owner to decide,** worst first. The command can't cause the first four, but real devices
-could.
+could. (The ticket for diaries has since settled 1, 2 and 4: devices are honest, share one scheme
+and are never wiped. A diary's own checks rule out 3.)
 
 1. **A wiped device that comes back under its old number.** D1 sells, D2 reads that, and D1 is
    wiped. If D2 asks now, D1 panics. If D1 first sells ₹60,000 to another shop, D2 skips that order
