@@ -157,6 +157,10 @@ test "a reader that goes away ends the tool with 141" with scenarios {
 
 fn default_outcome() -> Outcome { simulation.run(plan_from(Options { slabs: [] })) }
 
+test "a plan takes more devices than a list could hold, so that the run ends for lack of memory" {
+  expect plan_from(Options { slabs: [], devices: 92337203685477580 }).devices == 92337203685477580
+}
+
 test "a run that didn't reconcile prints no statement, and exits with 1"
     with Stdout = FakeStdout.new(), Log = FakeLog.new() {
   var outcome = default_outcome()

@@ -11,9 +11,11 @@ import ./scheme { Scheme }
 import ./source { Contact, Source }
 import ./trade { Count, Trade, Visit }
 
+pub type Headcount = Int where it >= 0
+
 pub data Plan {
   seed: Int = 0,
-  devices: Size,  // Only a diary with no rows has none.
+  devices: Headcount,  // Only a diary with no rows has none.
   source: Source,
   scheme: Scheme,
   start: time.Date,
