@@ -146,7 +146,9 @@ whatever their clocks say (src/fleet.stet):
 
 ## Size
 A diary of 10,000 slips and 1,000 meetings, among 10 people and 1,000 shops, takes about a second,
-or two to three with `--simulate`. Each person is a device, so the times below apply to people too.
+or two to three with `--simulate`. Twenty times the slips, among 10,000 shops, take about 30 seconds
+and 2.4 GB, and over 100 seconds and 5 GB with `--simulate`. Each person is a device, so the times
+below apply to people too.
 
 A month of 1,000 shops takes about a second on 10 devices. On 40 it takes about 30 seconds and
 1.6 GB, since each device reads every record again from each peer. A year of 500 shops on 10 devices
