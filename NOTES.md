@@ -1,8 +1,7 @@
 # Notes
 
 ## Open questions about the spec
-- **Is a diary's date of 9999-12-31 a bad one?** It's refused as one, since the devices would have no next day to reconcile on.
-- **Do a diary's slip numbers ever start again,** as invoice numbers do in a new financial year? Not in one diary. A number that comes back a year later is refused, or if its shop and amount are the same too, it counts as the old slip entered again.
+- **May a petty note still be waiting when the devices have reconciled?** The ticket for `--min-note` gives no end to the wait, but the spec says that the net credit is then exactly the rebate due (rule 1), and the ticket doesn't lift that. So once the devices agree on the closing day, each shop's month that's still out gets one last note, however small. Until then its credit can be out either way by less than `--min-note`, even if all its goods came back. Dropping that last note would mean loosening rules 1, 6 and 8.
 
 ## Rules that must always hold
 1. Once devices agree, a shop's net credit for a month is exactly the rebate due on its merged purchases, in whole paise.
@@ -13,15 +12,18 @@
 6. A shop never owes money because of its rebate, never gets more than it spent, and never gets less for buying more.
 7. An order's returns never come to more than the order.
 8. Meetings and faults never change a shop's net credit.
+9. A note that's held back uses up no note number.
+10. Holding back a note never loses a slip, even in a crash.
+11. Without `--min-note`, no note is held back, and a run prints the statements and totals that it did before there was such an option.
 
 ## Other rules that a user would notice
 - The default slabs are 1% from ₹25,000, 2% from ₹50,000 and 3.5% from ₹1,00,000.
 - One rate covers the whole month. So a small return that falls below a threshold can reverse more credit than the goods were worth.
 - A fraction of a paisa is rounded down, once, on the month's total.
 - A return belongs to the month of its order, however late it comes. A month is never closed.
-- Devices are honest, share one scheme, and are never wiped.
+- Devices are honest, share one scheme and one `--min-note`, and are never wiped.
 - A threshold is reached at exactly its amount.
-- Once a shop earns a rebate, any slip that changes it by a paisa or more gets a note, even if no threshold was crossed.
+- Once a shop earns a rebate, any slip that changes it by a paisa or more gets a note, even if no threshold was crossed, unless `--min-note` holds that back.
 - Of two overlapping notes, the one with the earlier date stands, then the one that covers more slips, and then the one from the lower-numbered device. In a diary, that's the person who was mentioned first.
 - A fallen note is offset in full, and a new note makes up any difference. So a device that comes back with an early note can cause a run of later ones to be offset.
 - A device knows a slip by the device that first took it and its number, within one shop's month. The same slip again is ignored, and a different one with that number is refused.
@@ -33,9 +35,17 @@
 - A seed gives the same orders and returns whatever the faults and slabs are.
 - A shop with no slips in a month has no statement for it.
 
+### With `--min-note`
+- A credit note or a reversal for less than the amount, ignoring its sign, is held back. One for exactly the amount is issued.
+- Each shop's month waits by itself. Whenever a device hears or enters something new for it, it works out the whole difference again from the notes that stand. The next note covers all the waiting slips.
+- An offset is never held back, however small. The note that makes up the difference after one can be.
+- On the closing day, the devices first reconcile with notes held back as on any other. Then the first device issues what's still held back, and they reconcile again, which adds to the count of messages. In a diary, that device is the first-mentioned person's.
+- Those last notes are numbered in the order in which that device first heard of each shop's month. Waiting slips that come to no difference get no note.
+- The amount is written like a diary's rupees, but isn't trimmed.
+
 ### In a diary
-- Rows happen in order, each saved before the next, and their dates never go back.
-- A slip is known by its number, across all people, shops and months. A row with an earlier row's number, event, subject and amount is that slip again, and keeps its first date and month. Any other use of the number is refused.
+- Rows happen in order, each saved before the next, and their dates never go back. 9999-12-31 is a bad date, since it leaves no day to reconcile on.
+- A slip is known by its number, across all people, shops, months and years. A row with an earlier row's number, event, subject and amount is that slip again, and keeps its first date and month. Any other use of the number is refused.
 - Whoever enters a slip again has it on their device from then on, and issues any note that it calls for, dated that day.
 - A return names an order on an earlier row. Anyone may take it, even if their device hasn't heard of the order.
 - At a meeting the person hears everything that the other has, and then the other hears it. So it's the person who issues any note. Nobody can meet themselves.
