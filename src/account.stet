@@ -62,11 +62,14 @@ pub fn Account.net_credit(self) -> Paise {
   @chain.credit() + @fallen.sum(note => note.amount)
 }
 
-// Every overlap is offset, and the net credit is exactly the rebate due.
+// What the notes and offsets are short of the rebate due. It's below zero if they give too much.
+pub spec fn Account.difference(self) -> Int {
+  @chain.scheme.rebate(@chain.purchases) - @documents.values().sum(document => document.credit())
+}
+
+// Every overlap is offset, and the net credit is the rebate due, apart from a petty difference.
 pub spec fn Account.is_settled(self) -> Bool {
-  @fallen.is_empty()
-    and @documents.values().sum(document => document.credit())
-      == @chain.scheme.rebate(@chain.purchases)
+  @fallen.is_empty() and @difference().abs() < @chain.scheme.min_note
 }
 
 pub spec fn Account.holds(self, document: Document) -> Bool {
@@ -135,8 +138,8 @@ pub fn Account.add(edit self, document: Document) -> Bool {
   true
 }
 
-// Offsets every fallen note, corrects the credit if it's then wrong, and returns what it issued.
-// `serial` is for the correction, and has to be unused.
+// Offsets every fallen note, corrects the credit if it's then wrong by enough, and returns what it
+// issued. `serial` is for the correction, and has to be unused.
 pub fn Account.settle(edit self, serial: Serial, today: time.Date) -> List<Document> {
   require not @documents.has(:note(serial))
   claim @is_settled()

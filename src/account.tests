@@ -1,7 +1,7 @@
-import ./samples { day, order, returned, serial }
+import ./samples { day, holding_back, order, returned, serial }
 
-fn account_of(documents: [Document]) -> Account {
-  var account = Account.new(Scheme.standard())
+fn account_of(documents: [Document], scheme: Scheme = Scheme.standard()) -> Account {
+  var account = Account.new(scheme)
   for document in documents { _ = account.add(document) }
   account
 }
@@ -54,6 +54,18 @@ test "notes on different evidence are replaced by what the merged purchases earn
   first.merge(second)
   expect first.settle_on(0) == [-400_00, 1_100_00]
   expect first.purchases() == 70_000_00 and first.net_credit() == 1_400_00
+}
+
+test "an overlap is offset even if the note that makes up the difference is held back" {
+  shared = Document.slip(order(0, 1, 20_000_00))
+  var first = account_of([shared, :slip(order(0, 2, 10_000_00))], holding_back(100_00))
+  var second = account_of([shared, :slip(order(1, 1, 6_000_00))], holding_back(100_00))
+  expect first.settle_on(0) == [300_00]
+  expect second.settle_on(1) == [260_00]
+
+  first.merge(second)
+  expect first.settle_on(0) == [-260_00]
+  expect first.purchases() == 36_000_00 and first.net_credit() == 300_00
 }
 
 test "a repeated slip counts once, and its number can't be used for another" {

@@ -19,7 +19,7 @@ pub type Books {
   pub readonly accounts: Accounts = Map(),
   last_note_number: Size = 0,
 }
-  // The device never rests with a shop's credit wrong for what it knows.
+  // The device never rests with a shop's credit wrong for what it knows, except by a petty amount.
   claim every _, account in @accounts { account.is_settled() }
   claim all_follow(@accounts, @scheme)
   claim every method { @device == old @device and @scheme == old @scheme }

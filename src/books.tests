@@ -1,4 +1,4 @@
-import ./samples { april, day, order, serial, slip_record }
+import ./samples { april, day, holding_back, order, serial, slip_record }
 
 fn note_serials(posting: Posting) -> List<Serial> {
   posting.added.filter_map(record => if record.document is :note(note) {
@@ -43,6 +43,18 @@ test "a device's notes form one series, which it picks up again from its records
   _ = restarted.post(posting.added, day(2))
   expect note_serials(restarted.post([slip_record(april(0), order(3, 3, 100_00))], day(2)))
     == [serial(3, 3)]
+}
+
+test "each shop's month waits by itself, and a note that's held back uses up no number" {
+  may = AccountId { shop: 0, month: time.YearMonth { year: 2026, month: 5 } }
+  var books = Books.new(0, holding_back(500_00))
+  for at, account in [april(0), april(1), may] {
+    record = slip_record(account, order(0, at, 30_000_00))
+    expect books.post([record], day(1)).added == [record]
+  }
+
+  expect note_serials(books.post([slip_record(may, order(0, 3, 20_000_00))], day(2)))
+    == [serial(0, 1)]
 }
 
 test "what came before a refused record is still settled" {

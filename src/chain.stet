@@ -81,11 +81,19 @@ pub fn Chain.add_slip(edit self, slip: Slip) {
   @purchases += slip.value()
 }
 
-// Adds the note that brings the credit to what's due and returns it, unless the credit is right.
+// What the standing notes are short of the rebate due. It's below zero if they give too much.
+pub spec fn Chain.difference(self) -> Int { @scheme.rebate(@purchases) - @credit() }
+
+// Adds the note that brings the credit to what's due and returns it, unless the credit is right or
+// the note would be petty. Its slips then wait among the uncovered ones.
 pub fn Chain.correct(edit self, serial: Serial, today: time.Date) -> Note? {
   proved require every note in @notes { note.serial != serial }
   claim every slip: Slip { @times_held(slip) == (old self).times_held(slip) }
-  claim @credit() == @scheme.rebate(@purchases)
+  claim (result is none) == ((old self).difference().abs() < @scheme.min_note)
+  claim if result is some(note) {
+    note.amount == (old self).difference() and @difference() == 0
+  }
+
   claim @purchases == old @purchases
   claim if result is some(note) {
     @notes == old @notes + [note] and note.amount != 0 and note.covers == old @uncovered
@@ -102,7 +110,7 @@ pub fn Chain.correct(edit self, serial: Serial, today: time.Date) -> Note? {
   }
 
   amount = @scheme.rebate(@purchases) - @credit()
-  if amount == 0 { return none }
+  if amount.abs() < @scheme.min_note { return none }
 
   note = Note {
     serial,

@@ -1,4 +1,4 @@
-import ./samples { day, order, returned, serial }
+import ./samples { day, holding_back, order, returned, serial }
 
 test "a note is issued when a threshold is crossed, and covers all the slips behind it" {
   var chain = Chain.new(Scheme.standard())
@@ -27,6 +27,30 @@ test "a return that falls below a threshold reverses the difference" {
   reversal = chain.correct(serial(0, 2), day(2)) else panic("the credit is too high")
   expect reversal.amount == -600_00 and reversal.follows == serial(0, 1)
   expect chain.credit() == 400_00
+}
+
+test "a note for less than the minimum is held back, and the next covers all the waiting slips" {
+  (slip, amount) = each((order(0, 3, 1), 100_00), (returned(0, 3, 19_999_99), -100_00))
+  var chain = Chain.new(holding_back(100_00))
+  chain.add_slip(order(0, 1, 35_000_00))
+  _ = chain.correct(serial(0, 1), day(1))
+
+  chain.add_slip(order(0, 2, 9_999_99))
+  expect chain.correct(serial(0, 2), day(2)) is none
+
+  chain.add_slip(slip)
+  note = chain.correct(serial(0, 2), day(3)) else panic("it's for exactly the minimum")
+  expect note.amount == amount and note.covers == [order(0, 2, 9_999_99), slip]
+}
+
+test "a petty reversal is held back too" {
+  var chain = Chain.new(holding_back(100_00))
+  chain.add_slip(order(0, 1, 35_000_00))
+  _ = chain.correct(serial(0, 1), day(1))
+
+  chain.add_slip(returned(0, 2, 9_999_00))
+  expect chain.correct(serial(0, 2), day(2)) is none
+  expect chain.purchases == 25_001_00 and chain.credit() == 350_00
 }
 
 const first_order = order(0, 1, 30_000_00)

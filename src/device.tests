@@ -1,5 +1,5 @@
 import ./documents { Price }
-import ./samples { april, day, order, serial }
+import ./samples { april, day, holding_back, order, serial }
 
 fn new_device(id: DeviceId) -> Device { Device.new(id, Scheme.standard()) }
 
@@ -53,6 +53,21 @@ test "wherever a crash cuts a save, entering the order again gives one slip and 
   device.sell(1, 30_000_00)
   device.save()
   expect device.disk.journal == expected
+}
+
+test "a waiting slip is saved and shared, and after a crash the next note still covers it" {
+  var first = Device.new(0, holding_back(500_00)), second = Device.new(1, holding_back(500_00))
+  first.sell(1, 30_000_00)
+  first.save()
+  first.crash(0, day(1))
+  second.pull(first)
+
+  var device = each(first, second)
+  expect device.credit() == 0
+  device.sell(2, 20_000_00)
+  :note(note) = device.unsaved[1].document else panic("the slip is followed by its note")
+  expect note.serial.number == 1 and note.amount == 1_000_00
+  expect note.covers == [order(0, 1, 30_000_00), order(device.books.device, 2, 20_000_00)]
 }
 
 test "wherever a crash cuts a merge, the next one finishes it" {

@@ -3,6 +3,7 @@ import time
 import ./books { AccountId, Record, ShopId }
 import ./diary { Amount, Details, Diary, Row }
 import ./documents { DeviceId, Price, Serial, Slip }
+import ./model { standard_slabs }
 import ./scheme { Rate, Scheme, Slab }
 
 // A day in April 2026.
@@ -40,6 +41,12 @@ pub fn rising_slabs(drawn: [(Rung, Rate)]) -> List<Slab> {
 }
 
 pub fn scheme_of(slabs: [Slab]) -> Scheme { Scheme.of(slabs) else panic("the slabs must rise") }
+
+pub fn holding_back(min_note: Price, slabs: [Slab] = standard_slabs) -> Scheme {
+  var scheme = scheme_of(slabs)
+  scheme.min_note = min_note
+  scheme
+}
 
 pub fn sale(date: time.Date, person: Str, shop: Str, number: Str, price: Amount) -> Row {
   Row { date, person, event: :slip(Details { kind: :order, subject: shop, number, price }) }

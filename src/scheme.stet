@@ -1,4 +1,5 @@
-// The rebate that a shop is due on a month's purchases.
+// The rebate that a shop is due on a month's purchases, and the least that's worth a note.
+import ./documents { Price }
 import ./money { Paise }
 
 // A rate in hundredths of a percent.
@@ -29,7 +30,10 @@ pub Slab is FromText {
   }
 }
 
-pub type Scheme { pub readonly slabs: List<Slab> }
+pub type Scheme {
+  pub readonly slabs: List<Slab>,
+  pub min_note: Price = 1,  // A note for less is held back. No note is for less than a paisa.
+}
   claim rises(@slabs)
 
 spec fn rises(slabs: [Slab]) -> Bool {
@@ -42,7 +46,11 @@ spec fn rises(slabs: [Slab]) -> Bool {
 
 // Returns none unless each slab has a higher threshold and a higher rate than the one before it.
 pub fn Scheme.of(slabs: [Slab]) -> Scheme? {
-  claim if result is some(scheme) { scheme.slabs == slabs } else { not rises(slabs) }
+  claim if result is some(scheme) {
+    scheme.slabs == slabs and scheme.min_note == 1
+  } else {
+    not rises(slabs)
+  }
 
   for at in 1..slabs.size {
     if slabs[at - 1].from >= slabs[at].from or slabs[at - 1].rate >= slabs[at].rate { return none }
