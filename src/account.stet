@@ -3,7 +3,7 @@ import time
 import ./chain { Chain, has_answered }
 import ./documents { Document, DocumentId, Note, Offset, Refusal, Serial, Slip }
 import ./money { Paise }
-import ./scheme { Scheme }
+import ./scheme { Petty, Scheme }
 
 pub type Account {
   pub readonly documents: Map<DocumentId, Document> = Map(),
@@ -140,9 +140,15 @@ pub fn Account.add(edit self, document: Document) -> Bool {
 
 // Offsets every fallen note, corrects the credit if it's then wrong by enough, and returns what it
 // issued. `serial` is for the correction, and has to be unused.
-pub fn Account.settle(edit self, serial: Serial, today: time.Date) -> List<Document> {
+pub fn Account.settle(
+  edit self,
+  serial: Serial,
+  today: time.Date,
+  petty: Petty = :hold_back,
+) -> List<Document> {
   require not @documents.has(:note(serial))
   claim @is_settled()
+  claim if petty is :issue { @difference() == 0 }
   claim @keeps_all_of(old self)
   claim @chain.purchases == old @chain.purchases
   claim @gained(result, old self)
@@ -153,11 +159,13 @@ pub fn Account.settle(edit self, serial: Serial, today: time.Date) -> List<Docum
       or (document is :note(note) and note.serial == serial and @is_fresh(note))
   }
 
-  // There's nothing more to issue until another document comes.
-  claim if (old self).is_settled() { result.is_empty() and identical(self, old self) }
+  // There's nothing more to issue until another document comes, apart from a note that's held back.
+  claim if (old self).is_settled() and (petty is :hold_back or (old self).difference() == 0) {
+    result.is_empty() and identical(self, old self)
+  }
 
   var issued = @offset_fallen()
-  if @correct(serial, today) is some(note) { issued.push(:note(note)) }
+  if @correct(serial, today, petty) is some(note) { issued.push(:note(note)) }
   issued
 }
 
@@ -186,19 +194,20 @@ fn Account.offset_fallen(edit self) -> List<Document> {
   issued
 }
 
-fn Account.correct(edit self, serial: Serial, today: time.Date) -> Note? {
+fn Account.correct(edit self, serial: Serial, today: time.Date, petty: Petty) -> Note? {
   proved require @fallen.is_empty() and not @documents.has(:note(serial))
   claim @is_settled() and @chain.purchases == old @chain.purchases
   claim @keeps_all_of(old self)
+  claim (result is none) == ((old self).difference().abs() < @chain.scheme.least_note(petty))
   claim if result is some(note) {
-    note.serial == serial and @gained([:note(note)], old self) and not (old self).is_settled()
+    note.serial == serial and @gained([:note(note)], old self) and @difference() == 0
   } else {
     identical(self, old self)
   }
 
   claim if result is some(note) { @is_fresh(note) }
 
-  note = try @chain.correct(serial, today)
+  note = try @chain.correct(serial, today, petty)
   prove every _, document in @documents {
     if document is :note(other) {
       other.follows != serial

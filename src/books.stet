@@ -2,7 +2,7 @@
 import time
 import ./account { Account }
 import ./documents { DeviceId, Document, Refusal, Serial }
-import ./scheme { Scheme }
+import ./scheme { Petty, Scheme }
 
 pub type ShopId = Size
 pub data AccountId { shop: ShopId, month: time.YearMonth }
@@ -134,13 +134,26 @@ pub fn Books.post(edit self, records: [Record], today: time.Date) -> Posting {
 
     serial = Serial { device: @device, number: @last_note_number + 1 }
     spec before = @accounts
-    issued = settle(edit @accounts, id, serial, today)
+    issued = settle(edit @accounts, id, serial, today, :hold_back)
     proof gains_add_up(old @accounts, posting.added, before, issued, @accounts)
     if issued.any(record => record.document is :note(_)) { @last_note_number = serial.number }
     posting.added.append(issued)
   }
 
   posting
+}
+
+// Issues the note that the account is holding back, if any, and returns what it issued.
+pub fn Books.release(edit self, id: AccountId, today: time.Date) -> List<Record> {
+  require @accounts.has(id)
+  claim @accounts[id].difference() == 0
+  claim keeps_all(@accounts, old @accounts) and lists_gains(result, @accounts, old @accounts)
+  claim every record in result { is_correction(@accounts, @device, record) }
+
+  serial = Serial { device: @device, number: @last_note_number + 1 }
+  issued = settle(edit @accounts, id, serial, today, :issue)
+  if not issued.is_empty() { @last_note_number = serial.number }
+  issued
 }
 
 // Adds each record to its account until one is refused, and settles nothing.
@@ -193,9 +206,11 @@ fn settle(
   id: AccountId,
   serial: Serial,
   today: time.Date,
+  petty: Petty,
 ) -> List<Record> {
   claim keeps_all(accounts, old accounts) and lists_gains(result, accounts, old accounts)
   claim accounts.get(id) is some(account) and account.is_settled()
+  claim if petty is :issue { accounts[id].difference() == 0 }
   claim accounts.get(id)?.chain.scheme == (old accounts).get(id)?.chain.scheme
   claim every other: AccountId {
     other == id or identical(accounts.get(other), (old accounts).get(other))
@@ -206,7 +221,7 @@ fn settle(
   }
 
   edit account = accounts.get(id) else panic("a changed account exists")
-  records_of(id, account.settle(serial, today))
+  records_of(id, account.settle(serial, today, petty))
 }
 
 fn records_of(id: AccountId, documents: [Document]) -> List<Record> {

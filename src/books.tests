@@ -57,6 +57,16 @@ test "each shop's month waits by itself, and a note that's held back uses up no 
     == [serial(0, 1)]
 }
 
+test "a release takes the next number, but only if a note was held back" {
+  var books = Books.new(0, holding_back(500_00))
+  for shop, price in [60_000_00, 500, 30_000_00, 40_000_00] {
+    _ = books.post([slip_record(april(shop), order(0, shop, price))], day(1))
+  }
+
+  released = List.filled_by(4, shop => Posting { added: books.release(april(shop), day(2)) })
+  expect released.map(posting => note_serials(posting)) == [[], [], [serial(0, 2)], [serial(0, 3)]]
+}
+
 test "what came before a refused record is still settled" {
   var books = Books.new(0, Scheme.standard())
   posting = books.post(

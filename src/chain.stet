@@ -7,7 +7,7 @@
 import time
 import ./documents { Note, Refusal, Serial, Slip }
 import ./money { Paise }
-import ./scheme { Scheme }
+import ./scheme { Petty, Scheme }
 
 pub type Chain {
   pub readonly scheme: Scheme,
@@ -85,11 +85,16 @@ pub fn Chain.add_slip(edit self, slip: Slip) {
 pub spec fn Chain.difference(self) -> Int { @scheme.rebate(@purchases) - @credit() }
 
 // Adds the note that brings the credit to what's due and returns it, unless the credit is right or
-// the note would be petty. Its slips then wait among the uncovered ones.
-pub fn Chain.correct(edit self, serial: Serial, today: time.Date) -> Note? {
+// the note is held back. Its slips then wait among the uncovered ones.
+pub fn Chain.correct(
+  edit self,
+  serial: Serial,
+  today: time.Date,
+  petty: Petty = :hold_back,
+) -> Note? {
   proved require every note in @notes { note.serial != serial }
   claim every slip: Slip { @times_held(slip) == (old self).times_held(slip) }
-  claim (result is none) == ((old self).difference().abs() < @scheme.min_note)
+  claim (result is none) == ((old self).difference().abs() < @scheme.least_note(petty))
   claim if result is some(note) {
     note.amount == (old self).difference() and @difference() == 0
   }
@@ -110,7 +115,7 @@ pub fn Chain.correct(edit self, serial: Serial, today: time.Date) -> Note? {
   }
 
   amount = @scheme.rebate(@purchases) - @credit()
-  if amount.abs() < @scheme.min_note { return none }
+  if amount.abs() < @scheme.least_note(petty) { return none }
 
   note = Note {
     serial,

@@ -69,6 +69,15 @@ pub fn Device.enter(edit self, account: AccountId, slip: Slip, today: time.Date)
   @post([Record { account, document: :slip(slip) }], today)
 }
 
+// Issues the note that the account is holding back, if any, however petty it is.
+pub fn Device.release(edit self, account: AccountId, today: time.Date) {
+  require @books.accounts.has(account)
+  claim @books.accounts[account].difference() == 0
+  claim @gained_only([], old self)
+
+  @unsaved.append(@books.release(account, today))
+}
+
 pub fn Device.request(self, peer: DeviceId) -> Request { Request { start: @cursor(peer) } }
 
 pub fn Device.answer(self, request: Request) -> Batch {

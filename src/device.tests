@@ -70,6 +70,19 @@ test "a waiting slip is saved and shared, and after a crash the next note still 
   expect note.covers == [order(0, 1, 30_000_00), order(device.books.device, 2, 20_000_00)]
 }
 
+test "wherever a crash cuts the release of a petty note, releasing it again gives one note" {
+  var device = Device.new(0, holding_back(500_00))
+  device.sell(1, 30_000_00)
+  device.save()
+  device.release(april(0), day(2))
+  expected = copy device.disk.journal + device.unsaved
+
+  device.crash(each(0..=1), day(2))
+  device.release(april(0), day(2))
+  device.save()
+  expect device.disk.journal == expected and device.credit() == 300_00
+}
+
 test "wherever a crash cuts a merge, the next one finishes it" {
   var first = new_device(0), second = new_device(1)
   first.sell(1, 30_000_00)

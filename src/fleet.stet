@@ -119,6 +119,11 @@ fn receive(
   device.receive(from, batch, today)
 }
 
+pub fn Fleet.release(edit self, id: DeviceId, account: AccountId, today: time.Date) {
+  @devices[id].release(account, today)
+  proof stays_restrained((old @devices)[id], @devices[id], @entered, @entered)
+}
+
 pub fn Fleet.save(edit self, id: DeviceId) { @devices[id].save() }
 
 pub fn Fleet.crash(edit self, id: DeviceId, written: Size, today: time.Date) {

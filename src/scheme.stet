@@ -69,6 +69,16 @@ pub fn Scheme.standard() -> Scheme {
   }
 }
 
+// What to do with a note for less than the scheme's minimum.
+pub type Petty = hold_back | issue
+
+pub fn Scheme.least_note(self, petty: Petty) -> Price {
+  match petty {
+    :hold_back => @min_note
+    :issue => 1
+  }
+}
+
 pub fn Scheme.rate(self, purchases: Paise) -> Rate {
   // It's the best rate that the purchases have reached, or 0 if they have reached none.
   claim every slab in @slabs {

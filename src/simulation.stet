@@ -55,6 +55,7 @@ pub data Outcome {
 pub table Discrepancy | message: LogLine {
   devices_differ      | "the devices hold different documents"
   wrong_purchases     | "the purchases aren't what the shops really bought"
+  wrong_credit        | "a shop's credit isn't the rebate that's due"
 }
 
 spec fn same_documents(books: Books, other: Books) -> Bool {
@@ -112,6 +113,9 @@ pub fn Outcome.discrepancy(self) -> Discrepancy? {
 
   for id, account in accounts {
     if bought.get(id) != account.purchases() { return :wrong_purchases }
+    if account.net_credit() != account.chain.scheme.rebate(account.purchases()) {
+      return :wrong_credit
+    }
   }
 
   none
@@ -327,8 +331,7 @@ fn World.gossip(edit self) {
   @end_round()
 }
 
-// The faults stop, though late messages still come, and everyone asks everyone until nothing is
-// new. Nothing here limits the rounds. It ends because the devices run out of things to correct.
+// The faults stop, though late messages still come, and the devices agree on the exact credit.
 fn World.reconcile(edit self) {
   @network.faults = Faults {}
   for edit node in @nodes {
@@ -336,6 +339,23 @@ fn World.reconcile(edit self) {
     node.crash_stage = none
   }
 
+  @exchange_until_quiet()
+
+  agreed = @records_saved()
+  @release_petty_notes()
+  if @records_saved() > agreed { @exchange_until_quiet() }
+}
+
+// Devices that agree all hold back the same notes. Only the first issues them, so none overlap.
+fn World.release_petty_notes(edit self) {
+  edit node = @nodes.get(0) else return
+  for id in node.device.books.accounts.keys() { node.device.release(id, @today) }
+  node.device.save()
+}
+
+// Everyone asks everyone until nothing is new. Nothing here limits the rounds. It ends because the
+// devices run out of things to correct.
+fn World.exchange_until_quiet(edit self) {
   loop {
     before = @records_saved()
     for id in 0..@nodes.size {

@@ -2,8 +2,8 @@ import ./device { Batch }
 import ./diary { Row }
 import ./model { expect_reconciled, standard_slabs }
 import ./samples {
-  Rung, april, day, diary_of, meeting, order, return_row, rising_slabs, sale, scheme_of,
-  slip_record,
+  Rung, april, day, diary_of, holding_back, meeting, order, return_row, rising_slabs, sale,
+  scheme_of, slip_record,
 }
 import ./scheme { Rate, Slab }
 
@@ -264,8 +264,9 @@ fn notes_from(
   rows: [Row],
   contact: Contact = :meetings,
   offline: Percent = 0,
+  scheme: Scheme = Scheme.standard(),
 ) -> List<(DeviceId, Int, Paise)> {
-  outcome = run(Plan { ..Plan.of_diary(diary_of(rows), Scheme.standard(), contact), offline })
+  outcome = run(Plan { ..Plan.of_diary(diary_of(rows), scheme, contact), offline })
   expect_exact(outcome, standard_slabs)
 
   var notes = List<(DeviceId, Int, Paise)>()
@@ -311,6 +312,51 @@ test "on the network, devices hear without a meeting, and a meeting moves nothin
 test "on the network too, a slip that someone else enters again reaches their device" {
   again = sale(day(5), "Ravi", "Gupta", "A", 15_000_00)
   expect notes_from(two_halves() + [again], :network, offline: 100) == [(1, 5, 300_00)]
+}
+
+test "a note that's still held back once the devices agree is issued by the first, and only once" {
+  (last, amount) = each(
+    (sale(day(3), "Ravi", "Gupta", "C", 1_00), 1),
+    (return_row(day(3), "Ravi", "A", "R", 5_000_00), -50_00),
+  )
+  rows = two_halves() + [meeting(day(2), "Ravi", "Asha"), last]
+  expect notes_from(rows, scheme: holding_back(100_00)) == [(1, 2, 300_00), (0, 4, amount)]
+}
+
+test "differences that are petty on each device make one ordinary note when they reconcile" {
+  rows = two_halves() + [
+    meeting(day(2), "Ravi", "Asha"),
+    sale(day(3), "Asha", "Gupta", "C", 6_000_00),
+    sale(day(3), "Ravi", "Gupta", "D", 6_000_00),
+  ]
+  expect notes_from(rows, scheme: holding_back(100_00)) == [(1, 2, 300_00), (0, 4, 120_00)]
+}
+
+test "a shop that sends everything back keeps no credit, though the last reversal is petty" {
+  rows = [
+    sale(day(1), "Asha", "Gupta", "A", 1_00_000_00),
+    return_row(day(2), "Asha", "A", "R-1", 75_000_00),
+    return_row(day(3), "Asha", "A", "R-2", 25_000_00),
+  ]
+  expect notes_from(rows, each(Contact.all), scheme: holding_back(1_000_00))
+    == [(0, 1, 3_500_00), (0, 2, -3_250_00), (0, 4, -250_00)]
+}
+
+test "waiting slips that cancel out get no note" {
+  rows = [
+    sale(day(1), "Asha", "Gupta", "A", 30_000_00),
+    sale(day(2), "Asha", "Gupta", "B", 500_00),
+    return_row(day(3), "Asha", "B", "R", 500_00),
+  ]
+  expect notes_from(rows, scheme: holding_back(100_00)) == [(0, 1, 300_00)]
+}
+
+test "the closing check notices a note that's still held back" {
+  visit = Visit { person: 0, account: april(0), slip: order(0, 1, 30_000_00) }
+  var device = Device.new(0, holding_back(500_00))
+  device.enter(visit.account, visit.slip, day(1))
+  outcome = Outcome { devices: [device], visits: [visit], traffic: Traffic {}, mishaps: Mishaps {} }
+  expect outcome.discrepancy() == :wrong_credit
 }
 
 test "a diary with no slips reconciles, with or without people" {
