@@ -91,7 +91,7 @@ fn parse_details(kind: Kind, subject: Str, number: Str, rupees: Str) -> Details 
 }
 
 // Decimal.read would also take 1e3, and 1.500, which in some spreadsheets means 1,500.
-fn parse_amount(text: Str) -> Amount? {
+pub fn parse_amount(text: Str) -> Amount? {
   (whole, fraction) = text.cut('.')
   decimals = fraction else "00"
   if whole.is_empty() or decimals.size is not 1..=2 { return none }

@@ -1,7 +1,9 @@
 import cli
 import io
 import time
-import ./diary_file { BadRow, parse_diary }
+import ./diary { Amount }
+import ./diary_file { BadRow, parse_amount, parse_diary }
+import ./money { rupees }
 import ./network { Faults, Percent }
 import ./scheme { Scheme, Slab }
 import ./simulation { Outcome, Plan }
@@ -18,6 +20,8 @@ data Options {
   start: time.Date? = none,  // the first day of trade (2026-04-01 by default)
   days: Count? = none,  // how many days of trade (30 by default)
   slabs: List<Slab>,  // a threshold and its rate, in place of 25000:1, 50000:2 and 100000:3.5
+  // hold back a note for less than this, until it grows or the run closes (none by default)
+  min_note: MinNote? = none,
   offline: Percent? = none,  // percent of days that a device is offline (30 by default)
   // percent of days that a device crashes, in a save or at the day's end (10 by default)
   crashes: Percent? = none,
@@ -29,7 +33,21 @@ data Options {
   simulate: Bool = false,  // run the diary on the simulated network, in place of its meetings
 }
 
-Options is cli.Cli { slabs as "--slab RUPEES:PERCENT" }
+Options is cli.Cli {
+  slabs as "--slab RUPEES:PERCENT", min_note as "--min-note RUPEES"
+}
+
+data MinNote { amount: Amount }
+
+MinNote is Shown {
+  fn text(self) -> Text { rupees(@amount).replace(",", "") }
+}
+
+MinNote is FromText {
+  misfit = "must be rupees above zero and at most 100 crore, with up to two decimals and no commas"
+
+  fn read(text: Str) -> MinNote? { MinNote { amount: try parse_amount(text) } }
+}
 
 // Refuses an option that the run would ignore.
 fn Options.check_combination(self) {
@@ -48,9 +66,16 @@ fn Options.check_combination(self) {
   }
 }
 
-fn scheme_from(slabs: [Slab]) -> Scheme {
-  claim if succeeds and not slabs.is_empty() { is_permutation(result.slabs, slabs) }
+fn scheme_from(options: Options) -> Scheme {
+  claim if succeeds and not options.slabs.is_empty() { is_permutation(result.slabs, options.slabs) }
+  claim if succeeds { result.min_note == (options.min_note?.amount else 1) }
 
+  var scheme = scheme_with(options.slabs)
+  if options.min_note is some(least) { scheme.min_note = least.amount }
+  scheme
+}
+
+fn scheme_with(slabs: [Slab]) -> Scheme {
   if slabs.is_empty() { return Scheme.standard() }
 
   Scheme.of(slabs.sorted_by(slab => slab.from))
@@ -60,7 +85,7 @@ fn scheme_from(slabs: [Slab]) -> Scheme {
 fn plan_from(options: Options) -> Plan {
   options.check_combination()
   file = options.diary else return with_faults(made_up_plan(options), options)
-  scheme = scheme_from(options.slabs)
+  scheme = scheme_from(options)
   diary = parse_diary(io.read(file.path()))
   if not options.simulate { return Plan.of_diary(diary, scheme) }
 
@@ -74,7 +99,7 @@ fn made_up_plan(options: Options) -> Plan {
   Plan {
     devices: options.devices else 4,
     source: :made_up(options.shops else 3),
-    scheme: scheme_from(options.slabs),
+    scheme: scheme_from(options),
     start,
     closing,
   }
@@ -146,10 +171,10 @@ fn main() -> u8 {
     }
   }
 
-  // Its devices followed the slabs that the options gave.
+  // Its devices followed the slabs and the minimum note that the options gave.
   claim before print_report(outcome, _) {
     any cli.read<Options>(_, _, _, _, _) returned options {
-      every device in outcome.devices { device.books.scheme == scheme_from(options.slabs) }
+      every device in outcome.devices { device.books.scheme == scheme_from(options) }
     }
   }
 
