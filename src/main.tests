@@ -4,7 +4,7 @@ import server/scenarios { CommandResult, run_command, start_command, write_file 
 import ./diary { Row }
 import ./model { first_uses, may_follow, rebate_due, standard_slabs, statements_for }
 import ./network { Traffic }
-import ./samples { Jotting, Rung, header, rising_slabs }
+import ./samples { Jotting, Minimum, Rung, header, rising_slabs }
 import ./scheme { Rate }
 import ./simulation { Mishaps }
 
@@ -445,6 +445,7 @@ test "each slip of a diary counts once, and no meeting or fault changes a shop's
   pages: [List<Jotting>; 6],
   seed: u16,
   chances: [Percent; 5],
+  minimum: Minimum,
 ) with scenarios {
   var rows = List<Row>()
   for jotting in pages.flat_map(page => page) {
@@ -463,7 +464,10 @@ test "each slip of a diary counts once, and no meeting or fault changes a shop's
 
     unmet = settle(file_of(slip_rows))
     rough = settle(file_of(rows), "--simulate --seed {seed} {faults}")
-    for result in [met, unmet, rough] {
+    min_note = "--min-note {MinNote { amount: minimum.price }}"
+    held = settle(file_of(rows), min_note)
+    held_rough = settle(file_of(rows), "--simulate --seed {seed} {faults} {min_note}")
+    for result in [met, unmet, rough, held, held_rough] {
       expect result.exit_code == 0 and add_up(result.stdout) == statements_for(rows, standard_slabs)
     }
   })
@@ -655,6 +659,23 @@ test "a note that's still waiting is issued on the closing day" with scenarios {
 
     """
   with_tool(() => expect_printed(settle("{header}\n{rows}\n", "--min-note 100"), output))
+}
+
+test "a simulated diary follows --min-note" with scenarios {
+  file = "{header}\n2026-04-01,Asha,order,Das,A,30000"
+  with_tool(() => {
+    expect settle(file, "--simulate --min-note 300").stdout.contains("2026-04-01  Credit note")
+    expect settle(file, "--simulate --min-note 300.01").stdout.contains("2026-04-02  Credit note")
+  })
+}
+
+test "a run that holds nothing back sends no more messages than it did before --min-note"
+    with scenarios {
+  with_tool(() => {
+    result = run_command("")
+    expect result.stdout.contains("Messages: 493 sent, 23 lost, 52 late, 41 repeated")
+    expect run_command("--min-note 0.01") == result
+  })
 }
 
 test "--min-note is written like a diary's rupees" with scenarios {

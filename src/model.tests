@@ -33,8 +33,29 @@ fn standing(notes: [Note]) -> List<Note> {
   }
 }
 
+pub fn notes_in(journal: [Record]) -> List<Note> {
+  journal.filter_map(record => if record.document is :note(note) { note } else { none })
+}
+
+// Each device's notes are numbered 1, 2, 3 and so on.
+fn expect_no_skipped_numbers(notes: [Note]) {
+  for _, own in notes.group_by(note => note.serial.device) {
+    expect own.map(note => note.serial.number).sorted() == List.filled_by(own.size, at => at + 1)
+  }
+}
+
+// What each account's notes and offsets are short of the rebate due on its slips.
+pub fn differences(journal: [Record], slabs: [Slab]) -> List<Int> {
+  journal.group_by(record => record.account).map((_, records) => {
+    purchases = records.sum(record => record.document.purchases())
+    rebate_due(slabs, purchases) - records.sum(record => record.document.credit())
+  })
+}
+
 // Expects a journal to hold each of these slips once and no others, and to settle them exactly.
 pub fn expect_reconciled(journal: [Record], slips: [(AccountId, Slip)], slabs: [Slab]) {
+  expect_no_skipped_numbers(notes_in(journal))
+
   var accounts = Set.of(slips.map(((account, _)) => account))
   for record in journal { _ = accounts.add(record.account) }
 

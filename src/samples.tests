@@ -42,6 +42,15 @@ pub fn rising_slabs(drawn: [(Rung, Rate)]) -> List<Slab> {
 
 pub fn scheme_of(slabs: [Slab]) -> Scheme { Scheme.of(slabs) else panic("the slabs must rise") }
 
+// From one that holds nothing back to one that holds back all, through some that notes land on.
+pub table Minimum | price: Price {
+  paisa           | 1
+  small           | 125_00
+  medium          | 250_00
+  large           | 1_000_00
+  greatest        | 100_00_00_000_00
+}
+
 pub fn holding_back(min_note: Price, slabs: [Slab] = standard_slabs) -> Scheme {
   var scheme = scheme_of(slabs)
   scheme.min_note = min_note

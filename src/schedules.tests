@@ -3,8 +3,10 @@ import time
 import ./books { AccountId, Record }
 import ./documents { Kind, Slip }
 import ./fleet { Fleet }
-import ./model { expect_reconciled, standard_slabs }
-import ./samples { Rung, april, day, order, returned, rising_slabs, scheme_of, serial }
+import ./model { differences, expect_reconciled, notes_in, standard_slabs }
+import ./samples {
+  Minimum, Rung, april, day, holding_back, order, returned, rising_slabs, scheme_of, serial,
+}
 import ./scheme { Rate, Slab }
 
 type Who = Int where 0 <= it <= 2
@@ -53,9 +55,11 @@ fn expect_agreement(fleet: Fleet, slips: [(AccountId, Slip)], slabs: [Slab]) {
 test "whatever happens first, devices that stay in touch settle exactly and then stop" (
   rounds: [List<Step>; 4],
   drawn: List<(Rung, Rate)>,
+  minimum: Minimum,
 ) {
   slabs = each(standard_slabs, rising_slabs(drawn))
-  var fleet = Fleet.new(3, scheme_of(slabs)), today = day(1)
+  min_note = each(1, minimum.price)
+  var fleet = Fleet.new(3, holding_back(min_note, slabs)), today = day(1)
   var slips = List<(AccountId, Slip)>()
   var sent = List<(Who, Who, (Size, Size))>()
   var issued = Set<Record>()
@@ -83,7 +87,14 @@ test "whatever happens first, devices that stay in touch settle exactly and then
       :set_clock(number) => today = day(number)
     }
 
-    for device in fleet.devices { issued.extend(device.disk.journal) }
+    for device in fleet.devices {
+      issued.extend(device.disk.journal)
+
+      // A note is issued exactly when it's for the minimum or more.
+      records = copy device.disk.journal + device.unsaved
+      expect differences(records, slabs).all(difference => difference.abs() < min_note)
+      expect notes_in(records).all(note => note.amount.abs() >= min_note)
+    }
   }
 
   for (account, slip) in slips { fleet.enter(slip.serial.device, account, slip, today) }
@@ -95,6 +106,18 @@ test "whatever happens first, devices that stay in touch settle exactly and then
   for _ in 0..8 {
     for from in reverse 0..3 { pull(edit fleet, from, (from + 1) % 3) }
   }
+
+  // One device issues what's still held back, and the others have nothing to add to that.
+  agreed = fleet.devices[0].disk.journal.size
+  waiting = differences(fleet.devices[0].disk.journal, slabs).count(difference => difference != 0)
+  expect waiting == 0 or min_note > 1
+  for account in fleet.devices[0].books.accounts.keys() { fleet.release(0, account, today) }
+  fleet.save(0)
+  if waiting > 0 {
+    for to in 1..3 { pull(edit fleet, 0, to) }
+  }
+
+  expect journal_sizes(fleet).all(size => size == agreed + waiting)
 
   expect_agreement(fleet, slips, slabs)
   expect Set.of(fleet.devices[0].disk.journal).has_all(issued)

@@ -2,7 +2,7 @@ import ./device { Batch }
 import ./diary { Row }
 import ./model { expect_reconciled, standard_slabs }
 import ./samples {
-  Rung, april, day, diary_of, holding_back, meeting, order, return_row, rising_slabs, sale,
+  Minimum, Rung, april, day, diary_of, holding_back, meeting, order, return_row, rising_slabs, sale,
   scheme_of, slip_record,
 }
 import ./scheme { Rate, Slab }
@@ -50,6 +50,31 @@ test "under any faults, every device ends with the exact rebate on the real trad
   slabs = each(standard_slabs, rising_slabs(drawn))
   plan = Plan { ..calm(seed, devices), scheme: scheme_of(slabs), faults, offline, crashes }
   expect_exact(run(plan), slabs)
+}
+
+test "under any faults and any minimum, the credit ends exact, and only a last note is petty" (
+  seed: Int,
+  devices: Few,
+  faults: Faults,
+  offline: Percent,
+  crashes: Percent,
+  drawn: List<(Rung, Rate)>,
+  minimum: Minimum,
+) {
+  slabs = each(standard_slabs, rising_slabs(drawn))
+  scheme = holding_back(minimum.price, slabs)
+  plan = Plan { ..calm(seed, devices), scheme, faults, offline, crashes }
+  outcome = run(plan)
+  expect_exact(outcome, slabs)
+
+  for _, account in outcome.accounts() {
+    for _, document in account.documents {
+      if document is :note(note) and note.amount.abs() < minimum.price {
+        expect note.date == plan.closing and note.serial.device == 0
+        expect account.chain.notes.last() == note
+      }
+    }
+  }
 }
 
 test "a rough month has every kind of fault and document, and the same trade as a calm one" {

@@ -30,6 +30,7 @@ expect_exact --days 3650
 expect_exact --devices 8 --shops 50 --offline 100
 expect_exact --devices 8 --shops 50 --offline 0 --loss 100
 expect_exact --devices 8 --shops 50 --offline 0 --delays 100 --repeats 100 --crashes 100
+expect_exact --devices 10 --shops 1000 --crashes 50 --min-note 500
 
 # A month of 10,000 slips and 1,000 meetings among 10 people, for this many shops. Every fifth slip
 # returns part of the order above it.
@@ -62,4 +63,10 @@ for shops in 1000 1; do
 
   expect_exact --diary diary.csv --simulate
   grep '^Total' out | cmp - total
+
+  # With the greatest minimum, every slip waits until the closing day.
+  for options in '--min-note 100' '--min-note 1000000000' '--min-note 1000000000 --simulate'; do
+    expect_exact --diary diary.csv $options
+    grep '^Total' out | cmp - total
+  done
 done
