@@ -78,6 +78,10 @@ pub spec fn Account.holds(self, document: Document) -> Bool {
 
 pub spec fn Account.holds_note(self, note: Note) -> Bool { @holds(:note(note)) }
 
+pub spec fn is_petty(document: Document, scheme: Scheme) -> Bool {
+  document is :note(note) and note.amount.abs() < scheme.min_note
+}
+
 // The note ends the chain, and overlaps no other note, whether that stands or has fallen.
 pub spec fn Account.is_fresh(self, note: Note) -> Bool {
   @chain.notes.last() == note and every other: Note {
@@ -148,7 +152,11 @@ pub fn Account.settle(
 ) -> List<Document> {
   require not @documents.has(:note(serial))
   claim @is_settled()
-  claim if petty is :issue { @difference() == 0 }
+  claim match petty {
+    :hold_back => every document in result { not is_petty(document, @chain.scheme) }
+    :issue => @difference() == 0
+  }
+
   claim @keeps_all_of(old self)
   claim @chain.purchases == old @chain.purchases
   claim @gained(result, old self)
@@ -205,7 +213,7 @@ fn Account.correct(edit self, serial: Serial, today: time.Date, petty: Petty) ->
     identical(self, old self)
   }
 
-  claim if result is some(note) { @is_fresh(note) }
+  claim if result is some(note) { @is_fresh(note) and note.amount == (old self).difference() }
 
   note = try @chain.correct(serial, today, petty)
   prove every _, document in @documents {

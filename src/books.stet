@@ -1,6 +1,6 @@
 // All of one device's accounts, as it holds them in memory.
 import time
-import ./account { Account }
+import ./account { Account, is_petty }
 import ./documents { DeviceId, Document, Refusal, Serial }
 import ./scheme { Petty, Scheme }
 
@@ -55,6 +55,13 @@ pub spec fn is_correction(accounts: Accounts, device: DeviceId, record: Record) 
   }
 }
 
+// The device's last note number is the one that it had, or else one of these notes has it.
+spec fn is_numbered_by(last: Size, earlier: Size, device: DeviceId, records: [Record]) -> Bool {
+  last == earlier or any record in records {
+    record.document is :note(note) and note.serial == Serial { device, number: last }
+  }
+}
+
 // The list has each record that the accounts have gained since `earlier`, once, and no others.
 spec fn lists_gains(records: [Record], accounts: Accounts, earlier: Accounts) -> Bool {
   every record: Record {
@@ -95,6 +102,13 @@ pub fn Books.post(edit self, records: [Record], today: time.Date) -> Posting {
     records.has(record) or is_correction(@accounts, @device, record)
   }
 
+  // It issues no petty note, and one that it holds back uses up no number.
+  claim every record in result.added {
+    records.has(record) or not is_petty(record.document, @scheme)
+  }
+
+  claim is_numbered_by(@last_note_number, old @last_note_number, @device, result.added)
+
   claim if records.size == 1 and is_new_slip(old @accounts, records[0]) { result.refusal is none }
 
   // A restart relies on this to tell its journal from what the replay issued.
@@ -110,6 +124,7 @@ pub fn Books.post(edit self, records: [Record], today: time.Date) -> Posting {
   var posting = take_in(edit @accounts, @scheme, records), changed = Set<AccountId>()
   for at, record in posting.added {
     invariant every done in posting.added[..at] { changed.has(done.account) }
+    invariant is_numbered_by(@last_note_number, old @last_note_number, @device, posting.added)
 
     _ = changed.add(record.account)
 
@@ -130,6 +145,11 @@ pub fn Books.post(edit self, records: [Record], today: time.Date) -> Posting {
         or (not _rest.has(record.account) and is_correction(@accounts, @device, record))
     }
 
+    invariant every record in posting.added {
+      records.has(record) or not is_petty(record.document, @scheme)
+    }
+
+    invariant is_numbered_by(@last_note_number, old @last_note_number, @device, posting.added)
     invariant every other, account in @accounts { _rest.has(other) or account.is_settled() }
 
     serial = Serial { device: @device, number: @last_note_number + 1 }
@@ -149,10 +169,11 @@ pub fn Books.release(edit self, id: AccountId, today: time.Date) -> List<Record>
   claim @accounts[id].difference() == 0
   claim keeps_all(@accounts, old @accounts) and lists_gains(result, @accounts, old @accounts)
   claim every record in result { is_correction(@accounts, @device, record) }
+  claim is_numbered_by(@last_note_number, old @last_note_number, @device, result)
 
   serial = Serial { device: @device, number: @last_note_number + 1 }
   issued = settle(edit @accounts, id, serial, today, :issue)
-  if not issued.is_empty() { @last_note_number = serial.number }
+  if issued.any(record => record.document is :note(_)) { @last_note_number = serial.number }
   issued
 }
 
@@ -210,7 +231,13 @@ fn settle(
 ) -> List<Record> {
   claim keeps_all(accounts, old accounts) and lists_gains(result, accounts, old accounts)
   claim accounts.get(id) is some(account) and account.is_settled()
-  claim if petty is :issue { accounts[id].difference() == 0 }
+  claim match petty {
+    :hold_back => every record in result {
+      not is_petty(record.document, accounts[id].chain.scheme)
+    }
+    :issue => accounts[id].difference() == 0
+  }
+
   claim accounts.get(id)?.chain.scheme == (old accounts).get(id)?.chain.scheme
   claim every other: AccountId {
     other == id or identical(accounts.get(other), (old accounts).get(other))
@@ -218,6 +245,10 @@ fn settle(
 
   claim every record in result {
     record.account == id and is_correction(accounts, serial.device, record)
+  }
+
+  claim every record in result {
+    if record.document is :note(note) { note.serial == serial }
   }
 
   edit account = accounts.get(id) else panic("a changed account exists")
