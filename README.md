@@ -11,6 +11,7 @@ each device follows, and a command that runs them on made-up trade or on a diary
     tmp/main --slab 10000:0.5 --slab 75000:2.25      # your own thresholds and rates
     tmp/main --diary april.csv                       # real trade and meetings
     tmp/main --diary april.csv --simulate --loss 50  # the same trade on the simulated network
+    tmp/main --diary april.csv --min-note 100        # hold back notes for less than ₹100
     tmp/main --help
 
 It prints a statement for each shop and month. In this part of the default run, devices D1 and D2
@@ -42,9 +43,23 @@ meetings, under `--seed` and the fault options.
 The statements use the diary's names, and end with a total for each month. If a row is bad, no
 statement is printed, and the message gives the row's line. NOTES.md has the rules for rows.
 
+A number names one slip in the whole diary. If your invoice numbers start again each financial year,
+put the year in the number, as in `2026-27/INV-1`. Otherwise a number that comes back is refused, or
+if its shop and amount match too, it's taken for the old slip entered again.
+
+## Petty notes
+With `--min-note RUPEES`, a device holds back any credit note or reversal for less than that amount.
+Its slips wait, and count in the purchases, until the difference for that shop's month reaches the
+amount. Then one note covers them all. The option works with made-up trade, a diary and `--simulate`.
+Write it as in a diary: above zero and at most 100 crore, with up to two decimals and no commas.
+
+A shop still ends with exactly its rebate. Once the devices have reconciled, on the day after the
+last day of trade, the first device issues whatever is still held back. So each statement can end
+with one note for less than the amount.
+
 ## How it works
 - When a shop's credit differs from the rebate due on the slips that a device has, the device issues
-  a note for the difference.
+  a note for the difference, unless that's less than `--min-note`.
 - Two notes that follow the same note overlap. Every device picks the same one to stand. The other
   falls, with any notes that follow it, and never stands again (src/chain.stet).
 - Each fallen note gets an offset, which is the same document whoever writes it, so it can't be
@@ -63,8 +78,13 @@ These hold provided that the call returns and doesn't panic. The numbers are the
 **Of one device,** for any documents in any order:
 - The rebate is the best rate reached, on the whole month, rounded down to a paisa. It's never
   negative, never more than the purchases, and never less for buying more (6).
-- After every step, in each account, the notes and offsets add up to exactly the rebate due on that
-  account's slips, under the scheme that the device started with (1).
+- After every step, in each account, the notes and offsets add up to the rebate due on that
+  account's slips, under the scheme that the device started with. That's exact without `--min-note`,
+  and otherwise out by less than its amount. Releasing an account's held-back note makes it exact (1).
+- Taking in documents never makes a device issue a note for less than `--min-note`. Its count of
+  notes only moves to the number of a note that it holds, so one that's held back takes none (9).
+- Each slip of an account is either covered by one standing note or waiting, and the next note covers
+  all that are waiting (10).
 - Of an account's notes that aren't offset, no two follow the same note or cover the same slip. The
   one that stands beats each of its rivals by date, then slips, then device. Two accounts that have
   the same notes let the same ones stand, and offset the rest (3, src/agreement.stet).
@@ -72,13 +92,13 @@ These hold provided that the call returns and doesn't panic. The numbers are the
   grows, even in a crash, and a device answers its peers only from that journal (2).
 - The journal, with what's still to be saved, has each document of the accounts once, and no others.
   After a crash, the accounts hold the whole journal, and nothing else but the corrections that the
-  restart issued (2, 5).
+  restart issued (2, 5, 10).
 - An order or a return can always be entered, unless a different one in that shop's month has its
   number (5).
 - Documents that a device already holds are accepted again, and cause no new ones (4, 5).
 
-**Of any number of devices,** whatever the order of their slips, batches, saves and crashes, and
-whatever their clocks say (src/fleet.stet):
+**Of any number of devices,** whatever the order of their slips, batches, releases, saves and
+crashes, and whatever their clocks say (src/fleet.stet):
 - A device holds only slips that were entered. It holds another device's note only once that device
   has saved it, and within a shop's month, no two devices hold different notes with one number (2).
 - A device never skips a record of a peer's journal. When all have saved and none has anything left
@@ -98,7 +118,7 @@ whatever their clocks say (src/fleet.stet):
   meets themselves.
 
 **Of the command:**
-- Every device uses the slabs that were read from the options.
+- Every device uses the slabs and the minimum note that were read from the options.
 - Statements are printed only after the closing check has found that all the devices hold the same
   documents. Once the options and any diary are accepted, the exit code is 0 if printing succeeded,
   3 if it failed, and 1 if the run didn't get that far.
@@ -127,7 +147,7 @@ whatever their clocks say (src/fleet.stet):
   this doesn't happen is only tested. The same goes for issuing a note whose number is already in
   its account.
 - Before a run prints, it checks that the devices agree and that their purchases match the trade,
-  whether that's made up or a diary's.
+  whether that's made up or a diary's, and that each shop's credit is exactly the rebate due.
 
 ## What's only tested
 - That devices reconcile in a few rounds, on the documents that a plain model expects. The tests try
@@ -137,6 +157,8 @@ whatever their clocks say (src/fleet.stet):
 - The rest of the simulation: that an offline device neither asks, answers nor hears, that a crash
   can cut a save anywhere, that the network loses, delays and repeats messages, and that each fault
   strikes as often as its option says.
+- That the closing day releases every held-back note, once, and that no device's note numbers have a
+  gap (9). That runs without `--min-note` print what they did before is tested on examples (11).
 - Reading a diary's CSV, dates and amounts, and the line that's given for a bad row.
 - Which device a diary's row goes to and on which day, how people rank, and who hears what at a
   meeting. Generated diaries are compared with a plain model's purchases and credit, with their
@@ -148,7 +170,8 @@ whatever their clocks say (src/fleet.stet):
 A diary of 10,000 slips and 1,000 meetings, among 10 people and 1,000 shops, takes about a second,
 or two to three with `--simulate`. Twenty times the slips, among 10,000 shops, take about 30 seconds
 and 2.4 GB, and over 100 seconds and 5 GB with `--simulate`. Each person is a device, so the times
-below apply to people too.
+below apply to people too. That month of 10,000 slips is no slower with `--min-note`, even if they
+all wait for one shop.
 
 A month of 1,000 shops takes about a second on 10 devices. On 40 it takes about 30 seconds and
 1.6 GB, since each device reads every record again from each peer. A year of 500 shops on 10 devices
