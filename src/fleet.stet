@@ -82,6 +82,18 @@ pub fn Fleet.deliver(
 ) {
   require from < @devices.size, to < @devices.size
 
+  // This restates Fleet's claim, whose search is too long without the lemma.
+  claim all_genuine(@devices, @entered) by {
+    stays_genuine(
+      old @devices,
+      @devices,
+      @entered,
+      from,
+      to,
+      (old @devices)[from].disk.journal[start..end],
+    )
+  }
+
   batch = Batch { start, records: copy @devices[from].disk.journal[start..end] }
   prove every record in batch.records { is_fit_for(@devices[to], @entered, record) } by {
     prove @devices[from].disk.journal.count_of(record) > 0
@@ -90,6 +102,31 @@ pub fn Fleet.deliver(
   }
 
   receive(edit @devices[to], from, batch, today, proof_only(@entered))
+}
+
+// A device that gains only records from a saved journal, and its own corrections, has none made up.
+proof fn stays_genuine(
+  before: [Device],
+  after: [Device],
+  entered: [Record],
+  from: DeviceId,
+  to: DeviceId,
+  given: [Record],
+) {
+  require from < before.size, to < before.size, after.size == before.size
+  require all_genuine(before, entered), after[to].books.device == to
+  require every record in given { before[from].disk.journal.has(record) }
+  require after[to].gained_only(given, before[to])
+  require after[to].disk.journal == before[to].disk.journal
+  require every id in 0..before.size { id == to or identical(after[id], before[id]) }
+
+  claim all_genuine(after, entered)
+
+  // What the sender has saved is genuine for any holder.
+  prove every record in given { is_genuine(before, entered, to, record) } by {
+    prove before[from].disk.journal.count_of(record) > 0
+    prove is_genuine(before, entered, from, record)
+  }
 }
 
 // A slip has been entered, and a note in the device's own name is one that it already holds.
