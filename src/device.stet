@@ -140,6 +140,7 @@ pub fn Device.crash(edit self, written: Size, today: time.Date) {
     added.count_of(record) == @disk.journal.count_of(record) + @unsaved.count_of(record)
   }
 
+  // So what's left to save is none of the journal, but only what the restart issued.
   prove every record in @unsaved { not @disk.journal.has(record) }
 }
 
