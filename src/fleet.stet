@@ -166,6 +166,14 @@ pub fn Fleet.save(edit self, id: DeviceId) { @devices[id].save() }
 pub fn Fleet.crash(edit self, id: DeviceId, written: Size, today: time.Date) {
   @devices[id].crash(written, today)
   proof stays_restrained((old @devices)[id], @devices[id], @entered, @entered)
+
+  // A restart goes back to the places that it had saved, and still holds all that's before them.
+  prove every peer, source in old @devices {
+    has_skipped_nothing(@devices[id], peer, source.disk.journal)
+  } by {
+    prove has_skipped_nothing((old @devices)[id], peer, source.disk.journal)
+    prove @devices[id].request(peer).start == ((old @devices)[id].disk.cursors.get(peer) else 0)
+  }
 }
 
 // No crash makes a device give a different note the number of one that it has shared.
