@@ -37,3 +37,50 @@ and are never wiped. A diary's own checks rule out 3.)
 7. **That devices accept each other's documents is still only tested.** A slip there would stop the
    command with exit code 1, and not print a wrong statement. Proving it takes new claims about the
    order of every journal.
+
+## 2027-01-07: review of diaries and `--min-note`
+
+**Tried.** A separate model gave the same notes as the program for 60,000 random diaries, with ties,
+repeats, late returns, and amounts on a threshold or the minimum. Each also ran with `--simulate`,
+beside a made-up run, and every printed row, offset and note number was checked. Without
+`--min-note`, 600 runs printed what the old program did. Also tried: odd CSV, names, dates, amounts
+and options, links and pipes, lost output, diaries of up to 120,000 slips, and edits that the claims
+permit. No credit was wrong, no slip was lost, and nothing panicked.
+
+**Two small bugs,** worst first.
+
+1. **One mistyped year makes `--simulate` take minutes.** This month of 10,000 orders has 2062 for
+   2026 in its last row:
+
+       awk 'BEGIN { print "date,person,event,subject,number,rupees"; for (n = 1; n <= 10000; n++)
+         printf "%d-04-%02d,P%d,order,Shop %d,I%d,20000\n",
+           n < 10000 ? 2026 : 2062, 1 + n / 334, n % 10, n % 997, n }' > typo.csv
+
+   `--diary typo.csv --simulate` should take seconds, as README.md says of a diary of that size,
+   since the extra years have no trade. It took 177 seconds, with no word of why. It takes about one
+   with the year put right, or with `--crashes 0`.
+2. **A no-break space beside a quoted cell gets the diary refused.** Put U+00A0 just before or after
+   `"Das, Sons"` in `2026-04-02,Asha,order,"Das, Sons",I1,30000`. That should earn ₹300, as it does
+   with a space or a tab, since NOTES.md says that cells are trimmed of no-break spaces too. It exited
+   with 2, saying "an unquoted cell contains a quote" or "there's text after a cell's closing quote".
+
+**For the owner to decide,** worst first. Items 5 to 7 of the earlier review are still open.
+
+1. **Adding rows to a diary can change notes that were already printed.** Asha sells Gupta ₹30,000
+   on 2 April, and Ravi ₹500 on 30 April. Asha-N2 is then ₹5 for Gupta, dated 1 May. Add Asha's
+   ₹60,000 order for Das on 10 May and run it again: Asha-N2 is now ₹1,200 for Das, and Gupta's ₹5 is
+   Asha-N3, dated 11 May. Accounts that booked the first run could book it twice. Today only one run
+   of a diary is safe to book. Otherwise, a diary needs a row that records each closing day.
+2. **The closing day issues petty notes** (the open question in NOTES.md). In a month of 3,000 small
+   orders for 200 shops, `--min-note 100` cut the notes below ₹100 from 1,272 to 116, and not to none.
+   In a year's diary, April's last ₹5 waits until the next April. Dropping those notes would follow
+   the ticket, but leave the credit inexact, against the spec.
+3. **Names and numbers that only look alike are different, with no warning.** Two orders of ₹20,000
+   for `Gupta Stores`, one with a no-break space in the middle, give two statements with the same
+   heading and no rebate. A repeated `I1` with a zero-width space after it counts twice. The other way
+   round, next year's `I1` for the same shop and amount is dropped as a repeat, as README.md says.
+   Otherwise, the program could warn of each.
+4. **Some mistakes in what's given pass in silence.** `--diary a.csv --diary b.csv` settles b.csv
+   alone. A file that's cut short in its last amount is settled on ₹300 for ₹30,000.
+   `--slab 25.000:1` is a threshold of ₹25, though a diary refuses that spelling. The first and last
+   could be refused. The second could only by requiring a final line break.
