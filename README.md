@@ -74,31 +74,36 @@ with one note for less than the amount.
 
 ## What's proved
 These hold provided that the call returns and doesn't panic. The numbers are the rules in NOTES.md.
+An *account* is one shop's month, a *document* is a slip, a note or an offset, and a device's
+*journal* is the documents that it has saved.
 
 **Of one device,** for any documents in any order:
 - The rebate is the best rate reached, on the whole month, rounded down to a paisa. It's never
   negative, never more than the purchases, and never less for buying more (6).
-- After every step, in each account, the notes and offsets add up to the rebate due on that
-  account's slips, under the scheme that the device started with. That's exact without `--min-note`,
-  and otherwise out by less than its amount. Releasing an account's held-back note makes it exact (1).
-- Taking in documents never makes a device issue a note for less than `--min-note`. Its count of
-  notes only moves to the number of a note that it holds, so one that's held back takes none (9).
-- Each slip of an account is either covered by one standing note or waiting, and the next note covers
-  all that are waiting (10).
+- After every step, an account's notes and offsets add up to the rebate due on its slips. With
+  `--min-note` they can be out by less than that amount, and are exact once the held-back note is
+  issued (1).
+- Adding documents to the accounts never causes a note for less than `--min-note`. The device's
+  count of notes moves only when it gains a note (9). It's only tested that nothing else issues a
+  petty note before the closing day, and that the next note takes the next number.
+- Each slip of an account is either covered by one standing note or waiting, and the device's next
+  note covers all that are waiting (10).
 - Of an account's notes that aren't offset, no two follow the same note or cover the same slip. The
-  one that stands beats each of its rivals by date, then slips, then device. Two accounts that have
-  the same notes let the same ones stand, and offset the rest (3, src/agreement.stet).
+  one that stands is the earliest, then the one with more slips, then the lower-numbered device's.
+  Two devices that have the same notes let the same ones stand, and offset the rest
+  (3, src/agreement.stet).
 - A document in an account is never altered or removed as others are added. The saved journal only
   grows, even in a crash, and a device answers its peers only from that journal (2).
 - The journal, with what's still to be saved, has each document of the accounts once, and no others.
   After a crash, the accounts hold the whole journal, and nothing else but the corrections that the
-  restart issued (2, 5, 10).
+  restart issued (2, 5, 10). A slip that wasn't saved yet is lost, and has to be entered again. That
+  the simulation does so is checked on every run.
 - An order or a return can always be entered, unless a different one in that shop's month has its
   number (5).
 - Documents that a device already holds are accepted again, and cause no new ones (4, 5).
 
-**Of any number of devices,** whatever the order of their slips, batches, releases, saves and
-crashes, and whatever their clocks say (src/fleet.stet):
+**Of any number of devices,** in whatever order they take slips, hear from each other, issue
+held-back notes, save and crash, and whatever their clocks say (src/fleet.stet):
 - A device holds only slips that were entered. It holds another device's note only once that device
   has saved it, and within a shop's month, no two devices hold different notes with one number (2).
 - A device never skips a record of a peer's journal. When all have saved and none has anything left
@@ -136,9 +141,8 @@ crashes, and whatever their clocks say (src/fleet.stet):
   honest, to share one scheme and never to be wiped.
 - It isn't proved that devices do come to agree, since one could refuse another's new documents.
   That they accept them is only tested. They do refuse them if their slabs differ.
-- An account is one shop's month, and a device trusts its caller to choose the right one for a slip,
-  and to keep returns within their orders. A diary is proved to do both. For made-up trade, they're
-  only tested.
+- A device trusts its caller to choose the right account for a slip, and to keep returns within
+  their orders. A diary is proved to do both. For made-up trade, they're only tested.
 - The claims share a few small functions with the code, which say what a document's number is and
   what it adds to the totals, such as that a return subtracts its price. Those are only tested.
 
@@ -157,8 +161,10 @@ crashes, and whatever their clocks say (src/fleet.stet):
 - The rest of the simulation: that an offline device neither asks, answers nor hears, that a crash
   can cut a save anywhere, that the network loses, delays and repeats messages, and that each fault
   strikes as often as its option says.
-- That the closing day releases every held-back note, once, and that no device's note numbers have a
-  gap (9). That runs without `--min-note` print what they did before is tested on examples (11).
+- That a note for less than `--min-note` is issued only on the closing day, and at most once for
+  each account.
+- That a device numbers its notes 1, 2, 3 and so on across all its shops, with no gap or repeat (9).
+- That runs without `--min-note` print what they did before, which is tried on examples (11).
 - Reading a diary's CSV, dates and amounts, and the line that's given for a bad row.
 - Which device a diary's row goes to and on which day, how people rank, and who hears what at a
   meeting. Generated diaries are compared with a plain model's purchases and credit, with their
