@@ -84,3 +84,50 @@ permit. No credit was wrong, no slip was lost, and nothing panicked.
    alone. A file that's cut short in its last amount is settled on ₹300 for ₹30,000.
    `--slab 25.000:1` is a threshold of ₹25, though a diary refuses that spelling. The first and last
    could be refused. The second could only by requiring a final line break.
+
+## 2027-01-07: second look, at how diaries are kept and run
+
+**Tried.** 3,000 random diaries, over year ends and with names in several scripts, each ran again in
+ways whose effect is known: with every row doubled, pasted after itself, with each meeting repeated
+the other way round, with one shop alone, with `--min-note 0.01`, and under faults. No answer changed
+that shouldn't have. Each statement had the right credit and place, listed every note below its
+evidence, and never had a balance below zero once the offsets were counted. With the default faults,
+the last note came at most 20 days after the last row of trade.
+
+A dozen shapes of a 10,000-slip diary took 15 seconds at most, such as all for one shop, all on one
+day, a year long, with 25 people, or under extreme faults. Also tried: odd file names, a file
+replaced during a run, pipes that stall for two minutes or don't block, a limit on the output's
+size, signals, and the program's own output as a diary. Files with bare CRs, UTF-16, semicolons or
+a tail of zeros, and two diaries joined together, were all refused with a line number.
+
+**No new bug.** The code hasn't changed since the last review, so its two bugs are still open.
+
+**For the owner to decide,** worst first. The last review's items are still open too.
+
+1. **A diary for each month isn't safe, though README.md's examples use `april.csv`.** Say that
+   April's has `2026-04-30,Asha,order,Gupta,I1,30000`. If Asha enters that slip again on 1 May, in
+   May's diary, it earns a second ₹300 with no warning. If she takes a return against it instead,
+   May's diary is refused, since it "names no earlier order". Each diary also starts again at
+   Asha-N1. The last review found that one growing diary renumbers its notes, so neither way lets the
+   accounts settle month by month. Otherwise, a run would have to carry on from the one before.
+2. **Two ditto marks swallow the rows between them.** Typed by hand, these rows settle as one order
+   of ₹30,000, with exit code 0. I2 is lost, and so are Das's order and its ₹1,200:
+
+       2026-04-03,Asha,order,",I2,30000
+       2026-04-03,Ravi,order,Das,I3,60000
+       2026-04-04,Asha,order,",I4,30000
+
+   That's valid CSV, since all that's between the quotes is one shop's name, and NOTES.md allows a
+   line break in a name. The only signs are a garbled heading and the count of slips. Refusing line
+   breaks in cells would catch it.
+3. **An offset has no date, so a statement hides how long a correction was doubled.** Asha sells
+   Gupta ₹30,000 and meets Ravi. On 4 and 5 April they each take a return of ₹6,000, and each
+   reverses the ₹300. The notes issued so far then have Gupta owing ₹300, until the two meet again.
+   The statement is the same whether that's on 5 April or on 30 April, so the accounts have no day to
+   book the offset on. Rule 6 holds of each device, but not of all their notes before they agree.
+   Otherwise, the statement could give the day on which each overlap was first found.
+4. **Any name in a `meet` row becomes a person, with no warning.** Someone who logs a call on a shop
+   as `2026-04-02,Asha,meet,Gupta Stores,,` gives that shop a device. The credit stays right, but with
+   300 such shops a diary of 10,000 orders took 84 seconds and 2.7 GB, and not 0.2 seconds. That's the
+   first review's item 6, reached with only 10 salespeople. Otherwise, the program could warn of a
+   person who has a shop's name, or print how many people it found.
