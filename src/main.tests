@@ -698,3 +698,88 @@ test "--min-note is written like a diary's rupees" with scenarios {
 test "a minimum note reads back as it's written" (least: MinNote) {
   expect MinNote.read("{least}") == least
 }
+
+test "April's last note keeps its number and date when May's rows are added" with scenarios {
+  rows = """
+    2026-04-02,Asha,order,Gupta,I1,30000
+    2026-04-30,Ravi,order,Gupta,I2,500
+    2026-05-10,Asha,order,Das,I3,60000
+    """
+  output = """
+    Das, 2026-05, in rupees
+    Date        Document             Purchases    Credit  Evidence
+    2026-05-10  Order I3             60,000.00
+    2026-05-10  Credit note Asha-N3             1,200.00  I3 = 60,000.00
+                Net                  60,000.00  1,200.00
+                Due at 2%                       1,200.00
+
+    Gupta, 2026-04, in rupees
+    Date        Document             Purchases  Credit  Evidence
+    2026-04-02  Order I1             30,000.00
+    2026-04-02  Credit note Asha-N1             300.00  I1 = 30,000.00
+    2026-04-30  Order I2                500.00
+    2026-05-01  Credit note Asha-N2               5.00  Asha-N1 + I2 = 30,500.00
+                Net                  30,500.00  305.00
+                Due at 1%                       305.00
+
+    Total for 2026-04: 1 shop, purchases 30,500.00, credit 305.00
+    Total for 2026-05: 1 shop, purchases 60,000.00, credit 1,200.00
+    Slips: 3 taken, 0 entered again
+    Every device holds these same documents, and the purchases match the shops' real trade.
+
+    """
+  with_tool(() => expect_printed(settle("{header}\n{rows}\n"), output))
+}
+
+test "each month's close issues what's held back, and reaches people who aren't mentioned yet"
+    with scenarios {
+  rows = """
+    2026-04-02,Asha,order,Gupta,I1,30000
+    2026-04-03,Ravi,order,Gupta,I2,26000
+    2026-04-27,Asha,order,Das,I3,25000
+    2026-04-28,Asha,order,Das,I4,1000
+    2026-05-01,Meena,return,I2,R1,7000
+    2026-05-02,Ravi,order,Das,I3,25000
+    2026-05-31,Ravi,return,I4,R2,400
+    2026-06-01,Ravi,order,Das,I5,50000
+    """
+  output = """
+    Das, 2026-04, in rupees
+    Date        Document             Purchases  Credit  Evidence
+    2026-04-27  Order I3             25,000.00
+    2026-04-27  Credit note Asha-N2             250.00  I3 = 25,000.00
+    2026-04-28  Order I4              1,000.00
+    2026-04-29  Credit note Asha-N4              10.00  Asha-N2 + I4 = 26,000.00
+    2026-05-31  Return R2              -400.00          against I4
+    2026-06-01  Reversal Asha-N5                 -4.00  Asha-N4 + R2 = 25,600.00
+                Net                  25,600.00  256.00
+                Due at 1%                       256.00
+
+    Das, 2026-06, in rupees
+    Date        Document             Purchases    Credit  Evidence
+    2026-06-01  Order I5             50,000.00
+    2026-06-01  Credit note Ravi-N2             1,000.00  I5 = 50,000.00
+                Net                  50,000.00  1,000.00
+                Due at 2%                       1,000.00
+
+    Gupta, 2026-04, in rupees
+    Date        Document             Purchases   Credit  Evidence
+    2026-04-02  Order I1             30,000.00
+    2026-04-02  Credit note Asha-N1              300.00  I1 = 30,000.00
+    2026-04-03  Order I2             26,000.00
+    2026-04-03  Credit note Ravi-N1              260.00  I2 = 26,000.00
+                  offset of Ravi-N1             -260.00
+    2026-04-29  Credit note Asha-N3              820.00  Asha-N1 + I2 = 56,000.00
+    2026-05-01  Return R1            -7,000.00           against I2
+    2026-05-01  Reversal Meena-N1               -630.00  Asha-N3 + R1 = 49,000.00
+                Net                  49,000.00   490.00
+                Due at 1%                        490.00
+
+    Total for 2026-04: 2 shops, purchases 74,600.00, credit 746.00
+    Total for 2026-06: 1 shop, purchases 50,000.00, credit 1,000.00
+    Slips: 7 taken, 1 entered again
+    Every device holds these same documents, and the purchases match the shops' real trade.
+
+    """
+  with_tool(() => expect_printed(settle("{header}\n{rows}\n", "--min-note 100"), output))
+}
