@@ -2,9 +2,9 @@
 import system { FakeLog, FakeStdout }
 import server/scenarios { CommandResult, run_command, start_command, write_file }
 import ./diary { Row }
-import ./model { first_uses, may_follow, rebate_due, standard_slabs, statements_for }
+import ./model { first_uses, rebate_due, standard_slabs, statements_for }
 import ./network { Traffic }
-import ./samples { Jotting, Minimum, Rung, header, rising_slabs }
+import ./samples { Jotting, Minimum, Rung, good_rows, header, rising_slabs }
 import ./scheme { Rate }
 import ./simulation { Mishaps }
 
@@ -447,12 +447,7 @@ test "each slip of a diary counts once, and no meeting or fault changes a shop's
   chances: [Percent; 5],
   minimum: Minimum,
 ) with scenarios {
-  var rows = List<Row>()
-  for jotting in pages.flat_map(page => page) {
-    row = jotting.row(rows)
-    if may_follow(rows, row) { rows.push(row) }
-  }
-
+  rows = good_rows(pages)
   slip_rows = rows.filter(row => row.event is :slip(_))
   taken = first_uses(rows).size
   [offline, crashes, repeats, loss, delays] = chances
@@ -782,4 +777,39 @@ test "each month's close issues what's held back, and reaches people who aren't 
 
     """
   with_tool(() => expect_printed(settle("{header}\n{rows}\n", "--min-note 100"), output))
+}
+
+// What's printed of each note, by its name: its statement's title, its row, and any offset's row.
+fn printed_notes(result: CommandResult) -> Map<Text, List<Text>> {
+  expect result.exit_code == 0
+
+  var notes = Map<Text, List<Text>>(), title = ""
+  for line in result.stdout.lines() {
+    words = line.words().list()
+    match words {
+      ["Shop", ..] => title = line
+      [_, "Credit", "note", name, ..] | [_, "Reversal", name, ..] | ["offset", "of", name, _] =>
+        notes.get_or_insert(name, [title]).push(words.join(" "))
+      else => {}
+    }
+  }
+
+  notes
+}
+
+test "rows of later months never alter, renumber, offset or remove a note that was printed" (
+  pages: [List<Jotting>; 6],
+  minimum: Minimum,
+) with scenarios {
+  rows = good_rows(pages)
+  options = "--min-note {MinNote { amount: minimum.price }}"
+  with_tool(() => {
+    var diary = List<Row>(), booked = Map<Text, List<Text>>()
+    for _, month in rows.group_by(row => row.date.year_month()) {
+      diary.extend(month)
+      notes = printed_notes(settle(file_of(diary), options))
+      for name, printed in booked { expect notes.get(name) == printed }
+      booked = notes
+    }
+  })
 }

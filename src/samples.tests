@@ -3,7 +3,7 @@ import time
 import ./books { AccountId, Record, ShopId }
 import ./diary { Amount, Details, Diary, Row }
 import ./documents { DeviceId, Price, Serial, Slip }
-import ./model { standard_slabs }
+import ./model { may_follow, standard_slabs }
 import ./scheme { Rate, Scheme, Slab }
 
 // A day in April 2026.
@@ -90,6 +90,7 @@ pub table Wait | days: Int {
 
 pub type Doing =
   | sell(shop: Bool, number: Pick, Pick)
+  | sell_anew(shop: Bool, Pick)
   | take_back(order: u8, number: u8, Pick)
   | repeat(u8)
   | meet(Pick)
@@ -104,10 +105,23 @@ pub fn Jotting.row(self, above: [Row]) -> Row {
   match @doing {
     :sell(shop, number, price) =>
       sale(date, person, if shop { "Shop A" } else { "Shop B" }, "S{number}", prices[price])
+    :sell_anew(shop, price) =>
+      sale(date, person, if shop { "Shop A" } else { "Shop B" }, "T{above.size}", prices[price])
     :take_back(order, number, price) =>
       return_row(date, person, "S{order % 4}", "S{number % 12}", prices[price])
     :repeat(which) if not above.is_empty() => Row { ..above[Int(which) % above.size], date, person }
     :repeat(_) => sale(date, person, "Shop A", "S0", 50_000_00)
     :meet(other) => meeting(date, person, "P{other}")
   }
+}
+
+// The rows that these jottings come to, without the bad ones.
+pub fn good_rows(pages: [List<Jotting>]) -> List<Row> {
+  var rows = List<Row>()
+  for jotting in pages.flat_map(page => page) {
+    row = jotting.row(rows)
+    if may_follow(rows, row) { rows.push(row) }
+  }
+
+  rows
 }
