@@ -1,7 +1,7 @@
 # Notes
 
 ## Open questions about the spec
-- **May a petty note still be waiting when the devices have reconciled?** The ticket for `--min-note` gives no end to the wait, but the spec says that the net credit is then exactly the rebate due (rule 1), and the ticket doesn't lift that. So once the devices agree on the closing day, each shop's month that's still out gets one last note, however small. Until then its credit can be out either way by less than `--min-note`, even if all its goods came back. Dropping that last note would mean loosening rules 1, 6 and 8.
+None.
 
 ## Rules that must always hold
 1. Once devices agree, a shop's net credit for a month is exactly the rebate due on its merged purchases, in whole paise.
@@ -14,13 +14,15 @@
 8. Meetings and faults never change a shop's net credit.
 9. A note that's held back uses up no note number.
 10. Holding back a note never loses a slip, even in a crash.
-11. Without `--min-note`, no note is held back, and a run prints the statements and totals that it did before there was such an option.
+11. Without `--min-note`, no note is held back, and a run prints the statements and totals that it did before there was such an option, except as the rules for closing a diary's months require.
+12. Without `--simulate`, and with the same options, adding rows of later months to a diary never alters, renumbers, offsets or removes a note that was printed.
+13. Closing a month never changes a shop's final net credit.
 
 ## Other rules that a user would notice
 - The default slabs are 1% from ₹25,000, 2% from ₹50,000 and 3.5% from ₹1,00,000.
 - One rate covers the whole month. So a small return that falls below a threshold can reverse more credit than the goods were worth.
 - A fraction of a paisa is rounded down, once, on the month's total.
-- A return belongs to the month of its order, however late it comes. A month is never closed.
+- A return belongs to the month of its order, however late it comes, even after that month's close.
 - Devices are honest, share one scheme and one `--min-note`, and are never wiped.
 - A threshold is reached at exactly its amount.
 - Once a shop earns a rebate, any slip that changes it by a paisa or more gets a note, even if no threshold was crossed, unless `--min-note` holds that back.
@@ -39,8 +41,9 @@
 - A credit note or a reversal for less than the amount, ignoring its sign, is held back. One for exactly the amount is issued.
 - Each shop's month waits by itself. Whenever a device hears or enters something new for it, it works out the whole difference again from the notes that stand. The next note covers all the waiting slips.
 - An offset is never held back, however small. The note that makes up the difference after one can be.
-- On the closing day, the devices first reconcile with notes held back as on any other. Then the first device issues what's still held back, and they reconcile again, which adds to the count of messages. In a diary, that device is the first-mentioned person's.
-- Those last notes are numbered in the order in which that device first heard of each shop's month. Waiting slips that come to no difference get no note.
+- At each close, the devices first reconcile with notes held back as on any other day. Then the first device issues what's still held back, however small, and they reconcile again, which adds to the count of messages. In a diary, that device is the first-mentioned person's.
+- Until a close, a shop's credit can be out either way by less than the amount, even if all its goods came back.
+- A close's notes are numbered in the order in which that device first heard of each shop's month. Waiting slips that come to no difference get no note.
 - The amount is written like a diary's rupees, but isn't trimmed.
 
 ### In a diary
@@ -49,7 +52,7 @@
 - Whoever enters a slip again has it on their device from then on, and issues any note that it calls for, dated that day.
 - A return names an order on an earlier row. Anyone may take it, even if their device hasn't heard of the order.
 - At a meeting the person hears everything that the other has, and then the other hears it. So it's the person who issues any note. Nobody can meet themselves.
-- Devices have no other contact until the day after the last row, whatever that row's event is.
+- Devices have no other contact until a close, on the day after a month's last row, whatever that row's event is. It comes before any row of that day, and a month with no rows has none.
 - A meeting mentions its person and then its subject. Both have devices, even with `--simulate`, where the meeting moves nothing but its date still counts as a day of trade.
 - Cells are trimmed of any white space, such as tabs and no-break spaces, inside their quotes too. After that, names, numbers, events and the header match exactly.
 - A row of empty cells is skipped, however many it has, even above the header. A file with no header is refused.

@@ -9,9 +9,9 @@ each device follows, and a command that runs them on made-up trade or on a diary
     tmp/main                                         # 4 devices, 3 shops, 30 days
     tmp/main --seed 7 --days 61 --offline 60 --crashes 40 --repeats 50
     tmp/main --slab 10000:0.5 --slab 75000:2.25      # your own thresholds and rates
-    tmp/main --diary april.csv                       # real trade and meetings
-    tmp/main --diary april.csv --simulate --loss 50  # the same trade on the simulated network
-    tmp/main --diary april.csv --min-note 100        # hold back notes for less than ₹100
+    tmp/main --diary diary.csv                       # real trade and meetings
+    tmp/main --diary diary.csv --simulate --loss 50  # the same trade on the simulated network
+    tmp/main --diary diary.csv --min-note 100        # hold back notes for less than ₹100
     tmp/main --help
 
 It prints a statement for each shop and month. In this part of the default run, devices D1 and D2
@@ -36,9 +36,18 @@ A diary is a CSV file in UTF-8, as a spreadsheet saves it:
     2026-04-06,Asha,meet,Ravi,,
 
 An order's subject is its shop, a return's is the number of its order, and a meeting's is the other
-person. Each person has a device. Devices are in touch only at meetings, and on the day after the
-last row, when they all reconcile. With `--simulate`, the simulated network takes the place of the
-meetings, under `--seed` and the fault options.
+person. Each person has a device. Devices are in touch only at meetings, and when they *close*, on
+the day after each month's last row. They all reconcile then, even those of people who aren't
+mentioned yet, and issue what's held back. Trade then goes on, note numbers carry on, and a late
+return still belongs to its order's month.
+
+**Keep one growing diary,** and not one for each month, which would start its note numbers again and
+know nothing of earlier slips. **Book only a run whose last month is complete.** With the same
+options, rows of later months never change a note that was printed, but more rows of the same month
+can.
+
+With `--simulate`, the simulated network takes the place of the meetings, under `--seed` and the
+fault options. The devices then close only at the end, as in made-up trade, so don't book its notes.
 
 The statements use the diary's names, and end with a total for each month. If a row is bad, no
 statement is printed, and the message gives the row's line. NOTES.md has the rules for rows.
@@ -53,9 +62,9 @@ Its slips wait, and count in the purchases, until the difference for that shop's
 amount. Then one note covers them all. The option works with made-up trade, a diary and `--simulate`.
 Write it as in a diary: above zero and at most 100 crore, with up to two decimals and no commas.
 
-A shop still ends with exactly its rebate. Once the devices have reconciled, on the day after the
-last day of trade, the first device issues whatever is still held back. So each statement can end
-with one note for less than the amount.
+A shop still ends with exactly its rebate. At each close, once the devices have reconciled, the first
+device issues whatever is still held back, however small. So each close can add one note for less
+than the amount to a statement.
 
 ## How it works
 - When a shop's credit differs from the rebate due on the slips that a device has, the device issues
@@ -85,7 +94,7 @@ An *account* is one shop's month, a *document* is a slip, a note or an offset, a
   issued (1).
 - Adding documents to the accounts never causes a note for less than `--min-note`. The device's
   count of notes moves only when it gains a note (9). It's only tested that nothing else issues a
-  petty note before the closing day, and that the next note takes the next number.
+  petty note between closes, and that the next note takes the next number.
 - Each slip of an account is either covered by one standing note or waiting, and the device's next
   note covers all that are waiting (10).
 - Of an account's notes that aren't offset, no two follow the same note or cover the same slip. The
@@ -129,8 +138,8 @@ held-back notes, save and crash, and whatever their clocks say (src/fleet.stet):
   3 if it failed, and 1 if the run didn't get that far.
 - The closing check passes only if each shop's month has the purchases of the run's trade, and the
   rebate due on them as its net credit. For a diary, that trade is each of its slips, once. So no
-  meeting or fault can change the credit of a run that passes (8). That's checked on every run, and
-  that every run passes is only tested.
+  meeting, fault or month's close can change the credit of a run that passes (8, 13). That's checked
+  on every run, and that every run passes is only tested.
 - A simulated day counts a slip as entered again only when it really enters one more. Adding a
   diary's repeated rows to that count, and printing it, are only tested.
 
@@ -161,10 +170,13 @@ held-back notes, save and crash, and whatever their clocks say (src/fleet.stet):
 - The rest of the simulation: that an offline device neither asks, answers nor hears, that a crash
   can cut a save anywhere, that the network loses, delays and repeats messages, and that each fault
   strikes as often as its option says.
-- That a note for less than `--min-note` is issued only on the closing day, and at most once for
-  each account.
+- That a note for less than `--min-note` is issued only at a close, and then at most once for each
+  account.
+- When a diary's months close, and that later months change no note that was printed (12). Generated
+  diaries are grown a month at a time, and each run's notes are compared with the last one's.
 - That a device numbers its notes 1, 2, 3 and so on across all its shops, with no gap or repeat (9).
-- That runs without `--min-note` print what they did before, which is tried on examples (11).
+- That runs without `--min-note` print what they did before, with rule 11's exceptions. That's tried
+  on examples.
 - Reading a diary's CSV, dates and amounts, and the line that's given for a bad row.
 - Which device a diary's row goes to and on which day, how people rank, and who hears what at a
   meeting. Generated diaries are compared with a plain model's purchases and credit, with their

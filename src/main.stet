@@ -20,7 +20,7 @@ data Options {
   start: time.Date? = none,  // the first day of trade (2026-04-01 by default)
   days: Count? = none,  // how many days of trade (30 by default)
   slabs: List<Slab>,  // a threshold and its rate, in place of 25000:1, 50000:2 and 100000:3.5
-  // hold back a note for less than this, until it grows or the run closes (none by default)
+  // hold back a note for less than this, until it grows or the devices close (none by default)
   min_note: MinNote? = none,
   offline: Percent? = none,  // percent of days that a device is offline (30 by default)
   // percent of days that a device crashes, in a save or at the day's end (10 by default)

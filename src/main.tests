@@ -241,14 +241,14 @@ test "late returns and repeats count in the order's month, and each month has a 
     2026-04-29  Order INV-7           60,000.00
     2026-04-29  Credit note Asha-N1              1,200.00  INV-7 = 60,000.00
     2026-05-02  Return R-1           -15,000.50            against INV-7
-    2026-05-04  Reversal Asha-N2                  -750.01  Asha-N1 + R-1 = 44,999.50
+    2026-05-02  Reversal Ravi-N1                  -750.01  Asha-N1 + R-1 = 44,999.50
                 Net                   44,999.50    449.99
                 Due at 1%                          449.99
 
     Verma Kirana, 2026-05, in rupees
     Date        Document               Purchases    Credit  Evidence
     2026-05-02  Order INV-9          1,00,000.00
-    2026-05-02  Credit note Ravi-N1               3,500.00  INV-9 = 1,00,000.00
+    2026-05-02  Credit note Ravi-N2               3,500.00  INV-9 = 1,00,000.00
                 Net                  1,00,000.00  3,500.00
                 Due at 3.5%                       3,500.00
 

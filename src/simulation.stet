@@ -19,7 +19,7 @@ pub data Plan {
   source: Source,
   scheme: Scheme,
   start: time.Date,
-  closing: time.Date,          // The day after the last day of trade, when the devices reconcile.
+  closing: time.Date,          // The day after the last day of trade, for the last reconciliation.
   faults: Faults = Faults {},  // Its `repeats` is also the chance that a slip is entered twice.
   offline: Percent = 0,        // The share of days that a device spends out of touch.
   crashes: Percent = 0,        // The share of days on which a device crashes.
@@ -204,9 +204,15 @@ fn World.run_diary(edit self, diary: Diary, contact: Contact) -> List<Visit> {
   diary.entries.map(entry => entry.visit)
 }
 
-// Nothing goes wrong, and devices are in touch only when their people meet.
+// Nothing goes wrong, and devices are in touch only when their people meet or a month closes.
 fn World.replay(edit self, steps: [Step]) {
   for step in steps {
+    // This has to be just what a diary that ended here would do, since its notes may be booked.
+    if step.date.year_month() > @today.year_month() {
+      @today = @today.plus_days(1) else panic("this step's date is later")
+      @reconcile()
+    }
+
     @today = step.date
     match step.action {
       :visit(visit) => @enter(visit)

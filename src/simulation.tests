@@ -323,6 +323,23 @@ test "devices that don't meet have no contact until the day after the last row" 
   expect notes_from(two_halves() + [meeting(day(20), "Meena", "Asha")]) == [(0, 21, 300_00)]
 }
 
+test "any row of a later month closes the one before, even in the same month of the next year" {
+  date =
+    each(time.Date { year: 2026, month: 5, day: 9 }, time.Date { year: 2027, month: 4, day: 1 })
+  row = each(
+    meeting(date, "Ravi", "Asha"),
+    sale(date, "Ravi", "Gupta", "A", 15_000_00),
+    sale(date, "Meena", "Das", "C", 1),
+  )
+  expect notes_from(two_halves() + [row]) == [(0, 2, 300_00)]
+}
+
+test "on the network, devices close only at the end" {
+  rows = two_halves() + [meeting(time.Date { year: 2026, month: 5, day: 9 }, "Ravi", "Asha")]
+  expect notes_from(rows, :network, offline: 100) == [(0, 10, 300_00)]
+  expect notes_from(rows, :network, scheme: holding_back(500_00)) == [(0, 10, 300_00)]
+}
+
 test "a slip that someone else enters again reaches their device on that day" {
   again = sale(day(5), "Ravi", "Gupta", "A", 15_000_00)
   expect notes_from(two_halves() + [again]) == [(1, 5, 300_00)]
