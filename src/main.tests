@@ -813,3 +813,13 @@ test "rows of later months never alter, renumber, offset or remove a note that w
     }
   })
 }
+
+test "ditto marks don't swallow the rows between them" with scenarios {
+  rows = """
+    2026-04-02,Asha,order,Gupta,I1,30000
+    2026-04-03,Asha,order,",I2,30000
+    2026-04-03,Ravi,order,Das,I3,60000
+    2026-04-04,Asha,order,",I4,30000
+    """
+  with_tool(() => expect_refused(settle("{header}\n{rows}\n"), "line 3 of the diary"))
+}
