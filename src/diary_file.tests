@@ -73,6 +73,49 @@ test "the first bad row is the one reported, by the line that it starts on" {
   expect found.starts_with("7: ") and found.contains(reason)
 }
 
+// Ways to type a cell, whose text goes in place of the star.
+table Typing | pattern: Str | is_good: Bool = false {
+  bare       | `*`          | true
+  quoted     | `"*"`        | true
+  spaced     | ` " * " `    | true
+  ditto      | `"`
+  opened     | `"*`
+  closed     | `*"`
+  lf_before  | "\"\n*\""
+  lf_after   | "\"*\n\""
+  crlf_after | "\"*\r\n\""
+  cr_before  | "\"\r*\""
+  cr_between | "\"*\r*\""
+}
+
+type Column = Int where 0 <= it <= 5
+data TypedLine { is_empty: Bool, column: Column, typing: Typing }
+
+test "each line of an accepted diary is the header, empty, or exactly one row" (
+  typed: List<TypedLine>,
+) {
+  var lines: List<Text> = [header], rows = List<Row>(), first_bad: Int? = none
+  for at, line in typed {
+    var cells: List<Text> = ["2026-04-01", "Asha", "order", "Gupta", "I{at}", "5"]
+    if line.is_empty {
+      cells = List.filled(6, "")
+    } else {
+      rows.push(sale(day(1), "Asha", "Gupta", "I{at}", 5_00))
+    }
+
+    cells[line.column] = line.typing.pattern.replace("*", cells[line.column])
+    lines.push(cells.join(","))
+    if not line.typing.is_good { first_bad = first_bad else lines.size }
+  }
+
+  file = lines.join(each("\n", "\r\n"))
+  if first_bad is some(line) {
+    expect parse_diary(file) fails bad and bad.line == line
+  } else {
+    expect parse_diary(file) == diary_of(rows)
+  }
+}
+
 test "an amount can be written with two decimals, and without the zeros that end them" (
   amount: Amount,
 ) {
