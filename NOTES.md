@@ -17,6 +17,7 @@ None.
 11. Without `--min-note`, no note is held back, and a run prints the statements and totals that it did before there was such an option, except as the rules for closing a diary's months require.
 12. Without `--simulate`, and with the same options, adding rows of later months to a diary never alters, renumbers, offsets or removes a note that was printed.
 13. Closing a month never changes a shop's final net credit.
+14. Each line of an accepted diary is the header, empty, or exactly one row.
 
 ## Other rules that a user would notice
 - The default slabs are 1% from ₹25,000, 2% from ₹50,000 and 3.5% from ₹1,00,000.
@@ -57,8 +58,8 @@ None.
 - Cells are trimmed of any white space, such as tabs and no-break spaces, inside their quotes too. After that, names, numbers, events and the header match exactly.
 - A row of empty cells is skipped, however many it has, even above the header. A file with no header is refused.
 - Dates are written as 2026-04-02. Rupees are digits, and may go on with a point and one or two more. They're above zero and at most 100 crore. So `.5`, `5.`, `+5`, `1e3` and `1.500` are refused.
-- A row with a stray or unclosed quote, or that isn't UTF-8, is a bad row. A bad row's line is the one where it starts, counting blank lines and the line breaks inside quotes.
-- A control character in a name, such as a line break, is printed as �.
+- A row that has a stray or unclosed quote, has a CR or an LF anywhere inside quotes, or isn't UTF-8, is a bad row. That goes for the header and a row of empty cells too. A bad row's line is the one where it starts, counting blank lines.
+- A control character in a name, such as an escape, is printed as �.
 - Statements are sorted by shop name, by character code, and then by month. A day's slips are in the diary's order.
 - A month's total counts each shop that has a statement for it, even if all its goods came back.
 - The Slips line counts each repeated row as entered again, and with `--simulate` adds the repeats that the faults caused.

@@ -50,7 +50,8 @@ With `--simulate`, the simulated network takes the place of the meetings, under 
 fault options. The devices then close only at the end, as in made-up trade, so don't book its notes.
 
 The statements use the diary's names, and end with a total for each month. If a row is bad, no
-statement is printed, and the message gives the row's line. NOTES.md has the rules for rows.
+statement is printed, and the message gives the row's line. A row has to be on one line, so no cell
+can hold a line break, and a ditto mark (") is refused. NOTES.md has the other rules for rows.
 
 A number names one slip in the whole diary. If your invoice numbers start again each financial year,
 put the year in the number, as in `2026-27/INV-1`. Otherwise a number that comes back is refused, or
@@ -177,7 +178,8 @@ held-back notes, save and crash, and whatever their clocks say (src/fleet.stet):
 - That a device numbers its notes 1, 2, 3 and so on across all its shops, with no gap or repeat (9).
 - That runs without `--min-note` print what they did before, with rule 11's exceptions. That's tried
   on examples.
-- Reading a diary's CSV, dates and amounts, and the line that's given for a bad row.
+- Reading a diary's CSV, dates and amounts, that each line is one row or none (14), and the line
+  that's given for a bad row.
 - Which device a diary's row goes to and on which day, how people rank, and who hears what at a
   meeting. Generated diaries are compared with a plain model's purchases and credit, with their
   meetings, without them, and under faults.

@@ -10,6 +10,7 @@ const columns: List<Text> = ["date", "person", "event", "subject", "number", "ru
 
 table Mistake   | message: LogLine {
   wrong_header  | "the header must be date,person,event,subject,number,rupees"
+  line_break    | "a cell can't hold a line break, so a quote must close on the line where it opens"
   cell_count    | "a row must have six cells"
   bad_date      | "its date must be a real one, written like 2026-04-02"
   no_person     | "its person is empty"
@@ -44,7 +45,7 @@ pub fn parse_diary(file: [u8]) -> Diary {
   diary
 }
 
-// Passes on the line and the trimmed cells of each row that has anything in it.
+// Passes on the number and the trimmed cells of each line that has anything in it.
 fn for_each_row(file: [u8], handle: fn(Int, [Text]) fails BadRow) {
   var reader = csv.line_reader_with(csv.Options {
     leniency: csv.Leniency { trim_around_quotes: true },
@@ -52,18 +53,16 @@ fn for_each_row(file: [u8], handle: fn(Int, [Text]) fails BadRow) {
   })
 
   for line in file.split_inclusive('\n') {
+    // CSV allows line breaks in quotes, but then two stray quotes would hide the rows between them.
     match reader.add_line(line) {
-      :row => {
+      :row if not reader.row.any(cell => cell.has('\r')) => {
         cells: List<Text> = reader.row.map(cell => unicode.trim(cell))
         if cells.any(cell => not cell.is_empty()) { handle(reader.line, cells) }
       }
-      :need_input => {}
+      :need_input if not reader.is_mid_row() => {}
+      :row | :need_input => fail BadRow { line: reader.line, reason: Mistake.line_break.message }
       :invalid(kind) => fail BadRow { line: reader.line, reason: "{kind.message()}" }
     }
-  }
-
-  if reader.end() is :invalid(kind) {
-    fail BadRow { line: reader.line, reason: "{kind.message()}" }
   }
 }
 

@@ -38,6 +38,9 @@ test "a diary needs its header, and nothing more" {
   expect refusal(file) == "1: {Mistake.wrong_header.message.unquoted()}"
 }
 
+expect refusal("\"date\n\",person,event,subject,number,rupees\n")
+  == "1: {Mistake.line_break.message.unquoted()}"
+
 test "a badly written row is refused, with its line and what's wrong" {
   (row, mistake) = each<(Str, Mistake)>(
     ("2026-04-01,Asha,meet,Ravi", :cell_count),
@@ -62,9 +65,11 @@ test "a badly written row is refused, with its line and what's wrong" {
 }
 
 test "the first bad row is the one reported, by the line that it starts on" {
-  above = "\r\n{header}\r\n2026-04-01,Asha,order,\"Gupta\r\nStores\",A,5\r\n,,,,,\r\n\r\n"
+  above = "\r\n{header}\r\n\r\n2026-04-01,Asha,order,\"Gupta Stores\",A,5\r\n,,,,,\r\n\r\n"
   (row, reason) = each<(List<u8>, Str)>(
-    (concat(["2026-04-01,Asha,order,\"Das\nSons\",A,5"]), "its number was used before"),
+    (concat(["2026-04-01,Asha,order,\"Das Sons\",A,5"]), "its number was used before"),
+    (concat(["2026-04-01,Asha,order,\"Das\nSons\",B,5"]), "line break"),
+    (concat(["2026-04-01,Asha,order,\"Das Sons\"x,B,5"]), "quote"),
     (concat(["2026-04-01,Asha,order,\"Das\nSons\"x,B,5"]), "quote"),
     (concat(["2026-04-01,Asha,order,\"Das,B,5"]), "quote"),
     (concat(["2026-04-01,Asha,order,Caf", [0xe9], ",B,5"]), "UTF-8"),
