@@ -823,3 +823,51 @@ test "ditto marks don't swallow the rows between them" with scenarios {
     """
   with_tool(() => expect_refused(settle("{header}\n{rows}\n"), "line 3 of the diary"))
 }
+
+test "characters that nobody can see don't split a shop or double a slip" with scenarios {
+  rows = """
+    2026-04-02,Asha,order,Gupta Stores,I1,20000
+    \u{200e}2026-04-03,Asha\u{2060},order,Gupta\u{a0}Stores,I2,20000
+    2026-04-04,Ravi,order,Gupta \u{200b}\tStores,I1\u{200b},20000
+    2026-04-05,Ravi,order,\u{a0}"Das,  Sons"\u{a0},I3,30000
+    2026-04-06,Ravi,order,gupta stores,I4,20000
+    """
+  output = """
+    Das, Sons, 2026-04, in rupees
+    Date        Document             Purchases  Credit  Evidence
+    2026-04-05  Order I3             30,000.00
+    2026-04-05  Credit note Ravi-N1             300.00  I3 = 30,000.00
+                Net                  30,000.00  300.00
+                Due at 1%                       300.00
+
+    Gupta Stores, 2026-04, in rupees
+    Date        Document             Purchases  Credit  Evidence
+    2026-04-02  Order I1             20,000.00
+    2026-04-03  Order I2             20,000.00
+    2026-04-03  Credit note Asha-N1             400.00  I1 + I2 = 40,000.00
+                Net                  40,000.00  400.00
+                Due at 1%                       400.00
+
+    gupta stores, 2026-04, in rupees
+    Date        Document   Purchases  Credit  Evidence
+    2026-04-06  Order I4   20,000.00
+                Net        20,000.00    0.00
+                Due at 0%               0.00
+
+    Total for 2026-04: 3 shops, purchases 90,000.00, credit 700.00
+    Slips: 4 taken, 1 entered again
+    Every device holds these same documents, and the purchases match the shops' real trade.
+
+    """
+  with_tool(() => expect_printed(settle("{header}\n{rows}\n"), output))
+}
+
+test "a no-break space doesn't cost a shop its rebate, and a zero-width one doesn't earn it one"
+    with scenarios {
+  (row, total) = each(
+    ("Gupta\u{a0}Stores,I2", "1 shop, purchases 40,000.00, credit 400.00"),
+    ("Gupta Stores,I1\u{200b}", "1 shop, purchases 20,000.00, credit 0.00"),
+  )
+  rows = "2026-04-02,Asha,order,Gupta Stores,I1,20000\n2026-04-03,Asha,order,{row},20000"
+  with_tool(() => { expect settle("{header}\n{rows}\n").stdout.contains(total) })
+}
