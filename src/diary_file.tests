@@ -1,3 +1,4 @@
+import random
 import ./samples { day, diary_of, header, meeting, return_row, sale }
 
 fn refusal(file: [u8]) -> Text {
@@ -119,6 +120,49 @@ test "each line of an accepted diary is the header, empty, or exactly one row" (
   } else {
     expect parse_diary(file) == diary_of(rows)
   }
+}
+
+const ignored = "\u{ad}\u{200b}\u{200e}\u{200f}\u{2060}\u{feff}"
+
+// All of Unicode's white space but CR and LF.
+const spaces = "\t\u{b}\u{c} \u{85}\u{a0}\u{1680}\u{2000}\u{2001}\u{2002}\u{2003}\u{2004}\u{2005}"
+  + "\u{2006}\u{2007}\u{2008}\u{2009}\u{200a}\u{2028}\u{2029}\u{202f}\u{205f}\u{3000}"
+
+test "ignored characters anywhere, and any white space for a space, leave a diary the same" (
+  seed: Int,
+) {
+  plain = [
+    header,
+    `2026-04-01, Imran K,order, "Das, ""Sons""" ,B 17,10000.50`,
+    "",
+    ` , `,
+    `2026-04-02,Asha,return," B 17",R 1,5 `,
+    `2026-04-02,Asha,meet,Imran K, ,`,
+    "",
+  ].join(each("\n", "\r\n"))
+
+  var rng = random.new(seed), file = ""
+  for char in plain.chars {
+    for _ in 0..if char == ' ' { rng.between(1, 3) } else { 1 } {
+      file.push_char(if char == ' ' { pick(edit rng, spaces) } else { char })
+      while rng.chance(0.3) { file.push_char(pick(edit rng, ignored)) }
+    }
+  }
+
+  expect parse_diary("{pick(edit rng, ignored)}{file}") == parse_diary(plain)
+}
+
+fn pick(edit rng: random.Rng, chars: Str) -> Char {
+  chars.char_list()[rng.below(chars.char_count())]
+}
+
+test "any other character is kept in a name or a number, even a joiner" (drawn: Char) {
+  char = each(drawn, 'G', '\u{200c}', '\u{200d}', '\u{2061}', '\u{180e}', '\u{fe0f}')
+  if "{ignored}{spaces}\r\n\"".contains("{char}") { return }
+
+  name = "{char}a{char}{char} b{char}"
+  expect parse_diary("{header}\n2026-04-01,\"{name}\",order,\"{name}\",\"{name}\",5")
+    == diary_of([sale(day(1), name, name, name, 5_00)])
 }
 
 test "an amount can be written with two decimals, and without the zeros that end them" (
