@@ -14,7 +14,7 @@ None.
 8. Meetings and faults never change a shop's net credit.
 9. A note that's held back uses up no note number.
 10. Holding back a note never loses a slip, even in a crash.
-11. Without `--min-note`, no note is held back, and a run prints the statements and totals that it did before there was such an option, except as the rules for closing a diary's months require.
+11. Without `--min-note`, no note is held back, and a run prints the statements and totals that it did before there was such an option, except as the rules for closing a diary's months and reading its text require.
 12. Without `--simulate`, and with the same options, adding rows of later months to a diary never alters, renumbers, offsets or removes a note that was printed.
 13. Closing a month never changes a shop's final net credit.
 14. Each line of an accepted diary is the header, empty, or exactly one row.
@@ -55,7 +55,8 @@ None.
 - At a meeting the person hears everything that the other has, and then the other hears it. So it's the person who issues any note. Nobody can meet themselves.
 - Devices have no other contact until a close, on the day after a month's last row, whatever that row's event is. It comes before any row of that day, and a month with no rows has none.
 - A meeting mentions its person and then its subject. Both have devices, even with `--simulate`, where the meeting moves nothing but its date still counts as a day of trade.
-- Cells are trimmed of any white space, such as tabs and no-break spaces, inside their quotes too. After that, names, numbers, events and the header match exactly.
+- Unseen characters and white space are dealt with as README.md says, before quotes and commas are read. White space is Unicode's, so U+0085, U+2028 and U+2029 are spaces and not line breaks.
+- Cells are then trimmed, inside their quotes too. After that, names, numbers, events and the header match exactly.
 - A row of empty cells is skipped, however many it has, even above the header. A file with no header is refused.
 - Dates are written as 2026-04-02. Rupees are digits, and may go on with a point and one or two more. They're above zero and at most 100 crore. So `.5`, `5.`, `+5`, `1e3` and `1.500` are refused.
 - A row that has a stray or unclosed quote, has a CR or an LF anywhere inside quotes, or isn't UTF-8, is a bad row. That goes for the header and a row of empty cells too. A bad row's line is the one where it starts, counting blank lines.

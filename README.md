@@ -53,6 +53,11 @@ The statements use the diary's names, and end with a total for each month. If a 
 statement is printed, and the message gives the row's line. A row has to be on one line, so no cell
 can hold a line break, and a ditto mark (") is refused. NOTES.md has the other rules for rows.
 
+Anywhere in a diary, U+00AD, U+200B, U+200E, U+200F, U+2060 and U+FEFF are ignored, since nobody can
+see them. Then any run of white space, other than CR and LF, is one plain space. Names and numbers
+are matched and printed that way. All else has to match exactly, including case, and the joiners
+U+200C and U+200D that Indian scripts use. So two names that look alike can still be two shops.
+
 A number names one slip in the whole diary. If your invoice numbers start again each financial year,
 put the year in the number, as in `2026-27/INV-1`. Otherwise a number that comes back is refused, or
 if its shop and amount match too, it's taken for the old slip entered again.
@@ -178,8 +183,8 @@ held-back notes, save and crash, and whatever their clocks say (src/fleet.stet):
 - That a device numbers its notes 1, 2, 3 and so on across all its shops, with no gap or repeat (9).
 - That runs without `--min-note` print what they did before, with rule 11's exceptions. That's tried
   on examples.
-- Reading a diary's CSV, dates and amounts, that each line is one row or none (14), and the line
-  that's given for a bad row.
+- Reading a diary's CSV, unseen characters, dates and amounts, that each line is one row or none
+  (14), and the line that's given for a bad row.
 - Which device a diary's row goes to and on which day, how people rank, and who hears what at a
   meeting. Generated diaries are compared with a plain model's purchases and credit, with their
   meetings, without them, and under faults.

@@ -2,7 +2,6 @@
 import csv
 import system
 import time
-import unicode
 import ./diary { Amount, Conflict, Details, Diary, Event, Row }
 import ./documents { Kind }
 
@@ -52,11 +51,14 @@ fn for_each_row(file: [u8], handle: fn(Int, [Text]) fails BadRow) {
     max_row_bytes: system.no_limit,
   })
 
-  for line in file.split_inclusive('\n') {
+  for bytes in file.split_inclusive('\n') {
+    // The reader refuses a line that isn't UTF-8.
+    line = if bytes.utf8() is some(text) { as_seen(text).into_bytes() } else { copy bytes }
+
     // CSV allows line breaks in quotes, but then two stray quotes would hide the rows between them.
     match reader.add_line(line) {
       :row if not reader.row.any(cell => cell.has('\r')) => {
-        cells: List<Text> = reader.row.map(cell => unicode.trim(cell))
+        cells: List<Text> = reader.row.map(cell => cell.trim())
         if cells.any(cell => not cell.is_empty()) { handle(reader.line, cells) }
       }
       :need_input if not reader.is_mid_row() => {}
@@ -64,6 +66,22 @@ fn for_each_row(file: [u8], handle: fn(Int, [Text]) fails BadRow) {
       :invalid(kind) => fail BadRow { line: reader.line, reason: "{kind.message()}" }
     }
   }
+}
+
+// Drops the characters that nobody can see, and then makes each run of white space one plain space.
+// The joiners U+200C and U+200D stay, since Indian scripts use them.
+fn as_seen(line: Str) -> Text {
+  var seen = ""
+  for char in line.chars {
+    match char {
+      '\u{ad}' | '\u{200b}' | '\u{200e}' | '\u{200f}' | '\u{2060}' | '\u{feff}' => {}
+      '\r' | '\n' => seen.push_char(char)
+      _ if char.is_space() => if not seen.ends_with(" ") { seen.push(' ') }
+      else => seen.push_char(char)
+    }
+  }
+
+  seen
 }
 
 fn parse_row(cells: [Text]) -> Row {

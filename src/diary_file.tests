@@ -74,6 +74,7 @@ test "the first bad row is the one reported, by the line that it starts on" {
     (concat(["2026-04-01,Asha,order,\"Das\nSons\"x,B,5"]), "quote"),
     (concat(["2026-04-01,Asha,order,\"Das,B,5"]), "quote"),
     (concat(["2026-04-01,Asha,order,Caf", [0xe9], ",B,5"]), "UTF-8"),
+    (concat(["2026-04-01,Asha,order,Caf", [0xc3], "\u{200b}", [0xa9], ",B,5"]), "UTF-8"),
   )
   found = refusal(concat([above, row, each("", "\nnonsense\n", "\na\"b\n")]))
   expect found.starts_with("7: ") and found.contains(reason)
