@@ -871,3 +871,13 @@ test "a no-break space doesn't cost a shop its rebate, and a zero-width one does
   rows = "2026-04-02,Asha,order,Gupta Stores,I1,20000\n2026-04-03,Asha,order,{row},20000"
   with_tool(() => { expect settle("{header}\n{rows}\n").stdout.contains(total) })
 }
+
+test "a row can come 366 days after the row above, but no later" with scenarios {
+  rows = """
+    2026-04-30,Asha,order,Gupta,I1,30000
+    2027-05-01,Asha,return,I1,R1,100
+    2028-05-02,Ravi,order,Gupta,I2,20000
+    """
+  options = each("", "--simulate")
+  with_tool(() => expect_refused(settle("{header}\n{rows}\n", options), "line 4 of the diary"))
+}
