@@ -55,6 +55,10 @@ pub type Diary {
         and entry.visit.account == visit.account
     }
   }
+  // Dates never go back, and never leap as a mistyped year does.
+  claim every at in 1..@steps.size {
+    0 <= time.days_between(@steps[at - 1].date, @steps[at].date) <= 366
+  }
   // An order's returns never come to more than the order.
   claim every entry in @entries {
     returns_against(@entries, entry.details.number) <= entry.details.price
