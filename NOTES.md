@@ -14,7 +14,7 @@ None.
 8. Meetings and faults never change a shop's net credit.
 9. A note that's held back uses up no note number.
 10. Holding back a note never loses a slip, even in a crash.
-11. Without `--min-note`, no note is held back, and a run prints the statements and totals that it did before there was such an option, except as the rules for closing a diary's months and reading its text require.
+11. Without `--min-note`, no note is held back, and a run prints the statements and totals that it did before there was such an option, except as the rules for closing a diary's months and reading its rows require.
 12. Without `--simulate`, and with the same options, adding rows of later months to a diary never alters, renumbers, offsets or removes a note that was printed.
 13. Closing a month never changes a shop's final net credit.
 14. Each line of an accepted diary is the header, empty, or exactly one row.
@@ -48,7 +48,7 @@ None.
 - The amount is written like a diary's rupees, but isn't trimmed.
 
 ### In a diary
-- Rows happen in order, each saved before the next, and their dates never go back. 9999-12-31 is a bad date, since it leaves no day to reconcile on.
+- Rows happen in order, each saved before the next, and their dates never go back. A meeting or a repeat counts as the row above for the limit of 366 days, and an empty line doesn't. 9999-12-31 is a bad date, since it leaves no day to reconcile on.
 - A slip is known by its number, across all people, shops, months and years. A row with an earlier row's number, event, subject and amount is that slip again, and keeps its first date and month. Any other use of the number is refused.
 - Whoever enters a slip again has it on their device from then on, and issues any note that it calls for, dated that day.
 - A return names an order on an earlier row. Anyone may take it, even if their device hasn't heard of the order.

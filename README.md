@@ -51,7 +51,9 @@ fault options. The devices then close only at the end, as in made-up trade, so d
 
 The statements use the diary's names, and end with a total for each month. If a row is bad, no
 statement is printed, and the message gives the row's line. A row has to be on one line, so no cell
-can hold a line break, and a ditto mark (") is refused. NOTES.md has the other rules for rows.
+can hold a line break, and a ditto mark (") is refused. A row can be dated at most 366 days after
+the row above, with or without `--simulate`. That catches most mistyped years, but not next year's
+typed for this one's in the last row. NOTES.md has the other rules for rows.
 
 Anywhere in a diary, U+00AD, U+200B, U+200E, U+200F, U+2060 and U+FEFF are ignored, since nobody can
 see them. Then any run of white space, other than CR and LF, is one plain space. Names and numbers
@@ -133,9 +135,9 @@ held-back notes, save and crash, and whatever their clocks say (src/fleet.stet):
 - A slip has its row's amount. An order is in its own shop and month, and a return is in its
   order's (5).
 - An order's returns never come to more than the order (7).
-- A row is refused exactly when its date goes back or has no next day, its number was used for
-  something else, it returns more than is left of an earlier order or names none, or its person
-  meets themselves.
+- A row is refused exactly when its date goes back, is more than 366 days after the row above or has
+  no next day, its number was used for something else, it returns more than is left of an earlier
+  order or names none, or its person meets themselves.
 
 **Of the command:**
 - Every device uses the slabs and the minimum note that were read from the options.

@@ -26,6 +26,7 @@ pub data Entry { details: Details, visit: Visit }
 pub table Conflict | message: LogLine {
   earlier_date     | "its date is earlier than the row above"
   no_next_day      | "its date leaves no day to reconcile on"
+  distant_date     | "its date is more than 366 days after the row above"
   reused_number    | "its number was used before with another event, subject or amount"
   unknown_order    | "it's a return that names no earlier order"
   excess_return    | "it brings the order's returns above the order's amount"
@@ -106,7 +107,9 @@ spec fn fits(details: Details, entries: [Entry]) -> Bool {
 }
 
 spec fn Diary.has_room_for(self, row: Row) -> Bool {
-  if @steps.last() is some(above) and row.date < above.date { return false }
+  if @steps.last() is some(above) and time.days_between(above.date, row.date) is not 0..=366 {
+    return false
+  }
 
   row.date.plus_days(1) is not none and match row.event {
     :slip(details) => fits(details, @entries)
@@ -153,6 +156,9 @@ pub fn Diary.repeats(self) -> Int {
 fn Diary.conflict(self, row: Row) -> Conflict? {
   if @steps.last() is some(above) and row.date < above.date { return :earlier_date }
   if row.date.plus_days(1) is none { return :no_next_day }
+  if @steps.last() is some(above) and time.days_between(above.date, row.date) > 366 {
+    return :distant_date
+  }
 
   match row.event {
     :slip(details) => @slip_conflict(details)

@@ -54,11 +54,15 @@ test "a row that conflicts with those above is refused, and changes nothing" {
     meeting(day(2), "Asha", "Ravi"),
   ])
   last_day = time.Date { year: 9999, month: 12, day: 31 }
+  too_late = time.Date { year: 2027, month: 4, day: 4 }
   (row, expected) = each<(Row, Conflict)>(
     (sale(day(1), "Meena", "Das", "B", 100), :earlier_date),
     (sale(day(1), "Asha", "Gupta", "A", 100), :earlier_date),
     (meeting(day(1), "Asha", "Ravi"), :earlier_date),
     (meeting(last_day, "Asha", "Ravi"), :no_next_day),
+    (meeting(too_late, "Asha", "Ravi"), :distant_date),
+    (sale(too_late, "Meena", "Das", "B", 100), :distant_date),
+    (sale(too_late, "Asha", "Gupta", "A", 100), :distant_date),
     (sale(day(2), "Asha", "gupta", "A", 100), :reused_number),
     (sale(day(2), "Asha", "Gupta", "A", 101), :reused_number),
     (sale(day(2), "Asha", "A", "R", 60), :reused_number),

@@ -110,6 +110,7 @@ pub fn first_uses(rows: [Row]) -> List<(Row, Details)> {
 
 pub fn may_follow(above: [Row], row: Row) -> Bool {
   if above.any(earlier => earlier.date > row.date) { return false }
+  if above.last()?.date.plus_days(366) is some(latest) and row.date > latest { return false }
   :slip(slip) = row.event else return row.event != :meet(row.person)
 
   slips = first_uses(copy above + [row]).map(((_, first)) => first)

@@ -86,6 +86,7 @@ pub table Wait | days: Int {
   next_day     | 1
   weeks        | 20
   day_before   | -1
+  too_long     | 367
 }
 
 pub type Doing =
