@@ -881,3 +881,26 @@ test "a row can come 366 days after the row above, but no later" with scenarios 
   options = each("", "--simulate")
   with_tool(() => expect_refused(settle("{header}\n{rows}\n", options), "line 4 of the diary"))
 }
+
+test "a second diary is refused, and isn't settled in place of the first" with scenarios {
+  with_tool(() => {
+    write_file("a.csv", "{header}\n2026-04-02,Asha,order,Gupta,I1,30000\n")
+    write_file("b.csv", "{header}\n2026-05-10,Asha,order,Das,I3,60000\n")
+    expect_refused(run_command("--diary a.csv --diary b.csv"), "--diary")
+  })
+}
+
+test "any option but --slab is refused by name if it's given twice, even with the same value"
+    with scenarios {
+  with_tool(() => {
+    for option in [
+      "--seed 1", "--devices 4", "--shops 3", "--start 2026-04-01", "--days 30", "--min-note 100",
+      "--offline 30", "--crashes 10", "--repeats 15", "--loss 10", "--delays 20",
+    ] {
+      twice = "{option} --slab 0:1 {option.replace(" ", "=")}"
+      expect_refused(run_command(twice), "{option.cut(' ').0} was given twice")
+    }
+
+    expect_refused(settle(header, "--simulate --simulate"), "--simulate was given twice")
+  })
+}
