@@ -37,6 +37,7 @@ None.
 - The faults stop after the last day of trade. The devices reconcile on the next day, and any notes from that bear its date.
 - A seed gives the same orders and returns whatever the faults and slabs are.
 - A shop with no slips in a month has no statement for it.
+- An option that's given twice is refused even if its value is the same, and so is `--simulate`. `--help` prints the help however often it's given.
 
 ### With `--min-note`
 - A credit note or a reversal for less than the amount, ignoring its sign, is held back. One for exactly the amount is issued.

@@ -49,6 +49,17 @@ MinNote is FromText {
   fn read(text: Str) -> MinNote? { MinNote { amount: try parse_amount(text) } }
 }
 
+fn read_options() -> Options {
+  options = cli.read<Options>("rebates", reject_repeats: true)
+
+  // `reject_repeats` leaves out flags. As a List<Bool>, the help would say that it can be repeated.
+  if Env.args().count(arg => arg == "--simulate") > 1 {
+    fail cli.invalid("rebates", "--simulate was given twice")
+  }
+
+  options
+}
+
 // Refuses an option that the run would ignore.
 fn Options.check_combination(self) {
   if @diary is none {
@@ -189,7 +200,7 @@ fn main() -> u8 {
   claim before print_report(_, _) { plan_from returned _ }
   claim plan_from returned _ or cli.report called or (io.read called and result == 2)
 
-  plan = plan_from(cli.read<Options>("rebates")) catch e {
+  plan = plan_from(read_options()) catch e {
     return match e {
       cli.Error(mistake) => cli.report(mistake)
       io.Error(reason) => io.report(2, "rebates: the diary can't be read: {reason}")
