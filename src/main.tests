@@ -904,3 +904,9 @@ test "any option but --slab is refused by name if it's given twice, even with th
     expect_refused(settle(header, "--simulate --simulate"), "--simulate was given twice")
   })
 }
+
+test "a slab that's spelled as no diary's amount could be is refused" with scenarios {
+  slab = each("25.000:1", "1e3:1", "25000:.5")
+  file = "{header}\n2026-04-02,Asha,order,Gupta,I1,30000\n"
+  with_tool(() => expect_refused(settle(file, "--slab {slab}"), "--slab"))
+}
