@@ -38,3 +38,25 @@ test "a slab is never rounded or guessed at" {
   text = each("", "5", "5:", ":1", "-1:1", "5:-1", "5:100.01", "5:1.234", "5.001:1", "5:1:1")
   expect Slab.read(text) is none
 }
+
+// Every text of up to five of these characters.
+fn spellings() -> List<Text> {
+  var texts: List<Text> = [""]
+  for _ in 0..5 {
+    texts = [""] + texts.flat_map(text => "01.,e+-_ ".char_list().map(char => "{text}{char}"))
+  }
+
+  texts
+}
+
+fn hundredths_in(text: Str) -> Int? { ((try text.to_float()) * 100.0).round().to_int() }
+
+test "each half of a slab is digits, and may go on with a point and one or two more" {
+  for text in spellings() {
+    digits = text.skip(0, ascii_set("01"))
+    is_plain = digits > 0 and ["", ".1", ".11"].has(text[digits..].replace("0", "1"))
+    meant = if is_plain { hundredths_in(text) } else { none }
+    expect Slab.read("{text}:1")?.from == meant
+    expect Slab.read("1:{text}")?.rate == Rate.of(meant else -1)
+  }
+}
