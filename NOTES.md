@@ -14,7 +14,7 @@ None.
 8. Meetings and faults never change a shop's net credit.
 9. A note that's held back uses up no note number.
 10. Holding back a note never loses a slip, even in a crash.
-11. Without `--min-note`, no note is held back, and a run prints the statements and totals that it did before there was such an option, except as the rules for closing a diary's months and reading its rows require.
+11. Without `--min-note`, no note is held back, and a run prints the statements and totals that it did before there was such an option, except as the rules for closing a diary's months and for reading its rows and the options require.
 12. Without `--simulate`, and with the same options, adding rows of later months to a diary never alters, renumbers, offsets or removes a note that was printed.
 13. Closing a month never changes a shop's final net credit.
 14. Each line of an accepted diary is the header, empty, or exactly one row.
@@ -32,7 +32,7 @@ None.
 - A device knows a slip by the device that first took it and its number, within one shop's month. The same slip again is ignored, and a different one with that number is refused.
 - A note counts as issued once it's saved. One that a crash catches before then was never shared.
 - A device may see a return before its order. Nothing is due while the purchases that it knows of are below zero.
-- A higher slab needs a higher rate, and rates run from 0% to 100% with at most two decimals.
+- A higher slab needs a higher rate, and rates run from 0% to 100% with at most two decimals. A threshold may be zero, or above a diary's 100 crore.
 - A device crashes at most once a day. The crash comes due at a random point and cuts the next save. If no save follows that day, the device restarts from its disk as the day ends.
 - The faults stop after the last day of trade. The devices reconcile on the next day, and any notes from that bear its date.
 - A seed gives the same orders and returns whatever the faults and slabs are.

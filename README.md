@@ -14,7 +14,8 @@ each device follows, and a command that runs them on made-up trade or on a diary
     tmp/main --diary diary.csv --min-note 100        # hold back notes for less than ₹100
     tmp/main --help
 
-Only `--slab` may be given more than once.
+Only `--slab` may be given more than once. Each half of a slab is digits, and may go on with a point
+and one or two more, so `25.000`, `1e3` and `.5` are refused.
 
 It prints a statement for each shop and month. In this part of the default run, devices D1 and D2
 both corrected the same error, and one of their notes was offset:

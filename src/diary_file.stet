@@ -4,6 +4,7 @@ import system
 import time
 import ./diary { Amount, Conflict, Details, Diary, Event, Row }
 import ./documents { Kind }
+import ./money { parse_hundredths }
 
 const columns: List<Text> = ["date", "person", "event", "subject", "number", "rupees"]
 
@@ -107,11 +108,4 @@ fn parse_details(kind: Kind, subject: Str, number: Str, rupees: Str) -> Details 
   Details { kind, subject, number, price }
 }
 
-// Decimal.read would also take 1e3, and 1.500, which in some spreadsheets means 1,500.
-pub fn parse_amount(text: Str) -> Amount? {
-  (whole, fraction) = text.cut('.')
-  decimals = fraction else "00"
-  if whole.is_empty() or decimals.size is not 1..=2 { return none }
-
-  Amount.of(try "{whole}{decimals.pad_end(2, '0')}".parse_digits(10))
-}
+pub fn parse_amount(text: Str) -> Amount? { Amount.of(try parse_hundredths(text)) }

@@ -2,6 +2,16 @@
 
 pub type Paise = Int
 
+// Reads digits, which may go on with a point and one or two more. For rupees, that gives paise.
+// Decimal.read would also take 1e3, and 1.500, which in some spreadsheets means 1,500.
+pub fn parse_hundredths(text: Str) -> Int? {
+  (whole, fraction) = text.cut('.')
+  decimals = fraction else "00"
+  if whole.is_empty() or decimals.size is not 1..=2 { return none }
+
+  "{whole}{decimals.pad_end(2, '0')}".parse_digits(10)
+}
+
 // Writes rupees with Indian grouping, as in 12,34,567.89.
 pub fn rupees(amount: Paise) -> Text {
   size = i128(amount).abs()

@@ -1,6 +1,6 @@
 // The rebate that a shop is due on a month's purchases, and the least that's worth a note.
 import ./documents { Price }
-import ./money { Paise }
+import ./money { Paise, parse_hundredths }
 
 // A rate in hundredths of a percent.
 pub type Rate = Int where 0 <= it <= 10_000
@@ -19,13 +19,13 @@ pub Slab is Shown {
 }
 
 pub Slab is FromText {
-  misfit = "must be RUPEES:PERCENT with at most two decimals each, as in 25000:1.5"
+  misfit = "must be RUPEES:PERCENT in plain digits, with at most two decimals each, as in 25000:1.5"
 
   fn read(text: Str) -> Slab? {
     (from, some(rate)) = text.cut(':') else return none
     Slab {
-      from: try Threshold.of((try Hundredths.read(from)).units),
-      rate: try Rate.of((try Hundredths.read(rate)).units),
+      from: try Threshold.of(try parse_hundredths(from)),
+      rate: try Rate.of(try parse_hundredths(rate)),
     }
   }
 }

@@ -32,6 +32,9 @@ test "thresholds and rates both have to rise" {
 expect percent(0) == "0" and percent(350) == "3.5" and percent(10_000) == "100"
 expect Slab.read("25000.50:1.25") == Slab { from: 25_000_50, rate: 125 }
 
+expect Slab.read("92233720368547758.07:0")?.from == Int.max_value()
+expect Slab.read("92233720368547758.08:0") is none
+
 test "a slab reads back as it's written" (slab: Slab) { expect Slab.read("{slab}") == slab }
 
 test "a slab is never rounded or guessed at" {
