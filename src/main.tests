@@ -441,6 +441,19 @@ fn file_of(rows: [Row]) -> Text {
   file
 }
 
+// A meeting stays only if the rows around it would otherwise be more than 366 days apart.
+fn without_meetings(rows: [Row]) -> List<Row> {
+  var kept = List<Row>()
+  for at, row in rows {
+    is_bridge = kept.last() is some(above)
+      and rows.get(at + 1) is some(below)
+      and time.days_between(above.date, below.date) > 366
+    if row.event is :slip(_) or is_bridge { kept.push(row) }
+  }
+
+  kept
+}
+
 test "each slip of a diary counts once, and no meeting or fault changes a shop's credit" (
   pages: [List<Jotting>; 6],
   seed: u16,
@@ -457,7 +470,7 @@ test "each slip of a diary counts once, and no meeting or fault changes a shop's
     met = settle(file_of(rows))
     expect met.stdout.contains("Slips: {taken} taken, {slip_rows.size - taken} entered again")
 
-    unmet = settle(file_of(slip_rows))
+    unmet = settle(file_of(without_meetings(rows)))
     rough = settle(file_of(rows), "--simulate --seed {seed} {faults}")
     min_note = "--min-note {MinNote { amount: minimum.price }}"
     held = settle(file_of(rows), min_note)
@@ -880,6 +893,15 @@ test "a row can come 366 days after the row above, but no later" with scenarios 
     """
   options = each("", "--simulate")
   with_tool(() => expect_refused(settle("{header}\n{rows}\n", options), "line 4 of the diary"))
+}
+
+test "a meeting counts as the row above for the limit of 366 days" with scenarios {
+  first = "{header}\n2026-04-26,Asha,order,Gupta,I1,50000"
+  last = "2027-05-11,Asha,order,Das,I2,0.01"
+  with_tool(() => {
+    expect settle("{first}\n2027-04-21,Asha,meet,Ravi,,\n{last}").exit_code == 0
+    expect_refused(settle("{first}\n{last}"), "line 3 of the diary: its date is more than 366 days")
+  })
 }
 
 test "a second diary is refused, and isn't settled in place of the first" with scenarios {
