@@ -70,3 +70,23 @@ for shops in 1000 1; do
     grep '^Total' out | cmp - total
   done
 done
+
+# The same trade, spread over a year. Its last six months change no note or offset of the first six.
+write_diary 100
+awk -F, -v OFS=, 'NR > 1 { $1 = sprintf("2026-%02d-15", 1 + int((NR - 2) * 12 / 11000)) } 1' diary.csv > year.csv
+grep -v -e '^2026-0[7-9]' -e '^2026-1' year.csv > half.csv
+
+notes() { grep -e ' Credit note ' -e ' Reversal ' -e ' offset of ' out | tr -s ' ' | sort; }
+
+for options in '' '--min-note 100'; do
+  expect_exact --diary half.csv $options
+  notes > booked
+  expect_exact --diary year.csv $options
+  test "$(grep -c '^Total' out)" = 12
+
+  notes | awk '
+    { name = $2 == "Credit" ? $4 : $3 }
+    NR == FNR { booked[name]; next }
+    name in booked
+  ' booked - | cmp - booked
+done
