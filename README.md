@@ -203,6 +203,11 @@ and 2.4 GB, and over 100 seconds and 5 GB with `--simulate`. Each person is a de
 below apply to people too. That month of 10,000 slips is no slower with `--min-note`, even if they
 all wait for one shop.
 
+Every run settles the whole diary, so time and memory grow with it. Two years of 10,000 slips a month
+take about 12 seconds and 3.4 GB. Each close looks at every account so far, but that only shows over
+centuries: 10,000 months of one slip each take about 3 seconds, and 30,000 take about 30. With
+`--simulate`, a year with no trade after 10,000 slips adds about 6 seconds.
+
 A month of 1,000 shops takes about a second on 10 devices. On 40 it takes about 30 seconds and
 1.6 GB, since each device reads every record again from each peer. A year of 500 shops on 10 devices
 takes about 20 seconds and 1 GB, since every device keeps every record and replays them all after a

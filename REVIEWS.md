@@ -47,7 +47,7 @@ beside a made-up run, and every printed row, offset and note number was checked.
 and options, links and pipes, lost output, diaries of up to 120,000 slips, and edits that the claims
 permit. No credit was wrong, no slip was lost, and nothing panicked.
 
-**Two small bugs,** worst first.
+**Two small bugs,** worst first. (Both have since been fixed.)
 
 1. **One mistyped year makes `--simulate` take minutes.** This month of 10,000 orders has 2062 for
    2026 in its last row:
@@ -64,7 +64,9 @@ permit. No credit was wrong, no slip was lost, and nothing panicked.
    with a space or a tab, since NOTES.md says that cells are trimmed of no-break spaces too. It exited
    with 2, saying "an unquoted cell contains a quote" or "there's text after a cell's closing quote".
 
-**For the owner to decide,** worst first. Items 5 to 7 of the earlier review are still open.
+**For the owner to decide,** worst first. Items 5 to 7 of the earlier review are still open. (The
+ticket for booked notes has since settled these, except for next year's `I1` in 3, and the file
+that's cut short in 4.)
 
 1. **Adding rows to a diary can change notes that were already printed.** Asha sells Gupta ₹30,000
    on 2 April, and Ravi ₹500 on 30 April. Asha-N2 is then ₹5 for Gupta, dated 1 May. Add Asha's
@@ -102,7 +104,8 @@ a tail of zeros, and two diaries joined together, were all refused with a line n
 
 **No new bug.** The code hasn't changed since the last review, so its two bugs are still open.
 
-**For the owner to decide,** worst first. The last review's items are still open too.
+**For the owner to decide,** worst first. The last review's items are still open too. (The ticket for
+booked notes has since settled 1 and 2.)
 
 1. **A diary for each month isn't safe, though README.md's examples use `april.csv`.** Say that
    April's has `2026-04-30,Asha,order,Gupta,I1,30000`. If Asha enters that slip again on 1 May, in
