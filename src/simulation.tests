@@ -2,8 +2,8 @@ import ./device { Batch }
 import ./diary { Row }
 import ./model { expect_reconciled, standard_slabs }
 import ./samples {
-  Minimum, Rung, april, day, diary_of, holding_back, meeting, order, return_row, rising_slabs, sale,
-  scheme_of, slip_record,
+  Jotting, Minimum, Rung, april, day, diary_of, good_rows, holding_back, meeting, order, return_row,
+  rising_slabs, sale, scheme_of, slip_record,
 }
 import ./scheme { Rate, Slab }
 
@@ -332,6 +332,27 @@ test "any row of a later month closes the one before, even in the same month of 
     sale(date, "Meena", "Das", "C", 1),
   )
   expect notes_from(two_halves() + [row]) == [(0, 2, 300_00)]
+}
+
+test "in a diary of many months, only a close issues a petty note, and no number is skipped" (
+  pages: [List<Jotting>; 6],
+  minimum: Minimum,
+) {
+  rows = good_rows(pages)
+  closes =
+    rows.group_by(row => row.date.year_month()).map((_, month) => month.last()?.date.plus_days(1))
+  outcome = run(Plan.of_diary(diary_of(rows), holding_back(minimum.price)))
+  if not rows.is_empty() { expect_exact(outcome, standard_slabs) }
+
+  for _, account in outcome.accounts() {
+    var dates = Set<time.Date>()
+    for _, document in account.documents {
+      if document is :note(note) and note.amount.abs() < minimum.price {
+        expect closes.has(note.date) and note.serial.device == 0 and not dates.has(note.date)
+        dates.add(note.date)
+      }
+    }
+  }
 }
 
 test "on the network, devices close only at the end" {
