@@ -8,16 +8,13 @@ None.
 2. A note that has been issued is never altered or removed, even by a crash.
 3. When two devices correct the same error, only one correction takes effect.
 4. When orders and returns stop, corrections stop.
-5. Every order and return counts once, in one shop's month, whoever enters it and however often it's entered or delivered.
+5. Every order and return counts once, in one shop's month, whoever enters it and however often it's entered or delivered. Holding back its note never loses it, even in a crash.
 6. A shop never owes money because of its rebate, never gets more than it spent, and never gets less for buying more.
 7. An order's returns never come to more than the order.
-8. Meetings and faults never change a shop's net credit.
-9. A note that's held back uses up no note number.
-10. Holding back a note never loses a slip, even in a crash.
-11. Without `--min-note`, no note is held back, and a run prints the statements and totals that it did before there was such an option, except as the rules for closing a diary's months and for reading its rows and the options require.
-12. Without `--simulate`, and with the same options, adding rows of later months to a diary never alters, renumbers, offsets or removes a note that was printed.
-13. Closing a month never changes a shop's final net credit.
-14. Each line of an accepted diary is the header, empty, or exactly one row.
+8. Meetings, faults and the closes of months never change a shop's final net credit.
+9. No note is held back without `--min-note`, and one that's held back uses up no note number.
+10. Without `--simulate`, and with the same options, adding rows of later months to a diary never alters, renumbers, offsets or removes a note that was printed.
+11. Each line of an accepted diary is the header, empty, or exactly one row.
 
 ## Other rules that a user would notice
 - The default slabs are 1% from ₹25,000, 2% from ₹50,000 and 3.5% from ₹1,00,000.

@@ -107,7 +107,7 @@ An *account* is one shop's month, a *document* is a slip, a note or an offset, a
   count of notes moves only when it gains a note (9). It's only tested that nothing else issues a
   petty note between closes, and that the next note takes the next number.
 - Each slip of an account is either covered by one standing note or waiting, and the device's next
-  note covers all that are waiting (10).
+  note covers all that are waiting (5).
 - Of an account's notes that aren't offset, no two follow the same note or cover the same slip. The
   one that stands is the earliest, then the one with more slips, then the lower-numbered device's.
   Two devices that have the same notes let the same ones stand, and offset the rest
@@ -116,7 +116,7 @@ An *account* is one shop's month, a *document* is a slip, a note or an offset, a
   grows, even in a crash, and a device answers its peers only from that journal (2).
 - The journal, with what's still to be saved, has each document of the accounts once, and no others.
   After a crash, the accounts hold the whole journal, and nothing else but the corrections that the
-  restart issued (2, 5, 10). A slip that wasn't saved yet is lost, and has to be entered again. That
+  restart issued (2, 5). A slip that wasn't saved yet is lost, and has to be entered again. That
   the simulation does so is checked on every run.
 - An order or a return can always be entered, unless a different one in that shop's month has its
   number (5).
@@ -149,7 +149,7 @@ held-back notes, save and crash, and whatever their clocks say (src/fleet.stet):
   3 if it failed, and 1 if the run didn't get that far.
 - The closing check passes only if each shop's month has the purchases of the run's trade, and the
   rebate due on them as its net credit. For a diary, that trade is each of its slips, once. So no
-  meeting, fault or month's close can change the credit of a run that passes (8, 13). That's checked
+  meeting, fault or month's close can change the credit of a run that passes (8). That's checked
   on every run, and that every run passes is only tested.
 - A simulated day counts a slip as entered again only when it really enters one more. Adding a
   diary's repeated rows to that count, and printing it, are only tested.
@@ -183,13 +183,12 @@ held-back notes, save and crash, and whatever their clocks say (src/fleet.stet):
   strikes as often as its option says.
 - That a note for less than `--min-note` is issued only at a close, and then at most once for each
   account.
-- When a diary's months close, and that later months change no note that was printed (12). Generated
+- When a diary's months close, and that later months change no note that was printed (10). Generated
   diaries are grown a month at a time, and each run's notes are compared with the last one's.
 - That a device numbers its notes 1, 2, 3 and so on across all its shops, with no gap or repeat (9).
-- That runs without `--min-note` print what they did before, with rule 11's exceptions. That's tried
-  on examples.
+- That a run without `--min-note` holds nothing back (9). That's tried on examples.
 - Reading a diary's CSV, unseen characters, dates and amounts, that each line is one row or none
-  (14), and the line that's given for a bad row.
+  (11), and the line that's given for a bad row.
 - Which device a diary's row goes to and on which day, how people rank, and who hears what at a
   meeting. Generated diaries are compared with a plain model's purchases and credit, with their
   meetings, without them, and under faults.
