@@ -923,7 +923,9 @@ test "any option but --slab is refused by name if it's given twice, even with th
       expect_refused(run_command(twice), "{option.cut(' ').0} was given twice")
     }
 
-    expect_refused(settle(header, "--simulate --simulate"), "--simulate was given twice")
+    for file in [header, "{header}\n2026-04-02,Asha,order,Gupta,I1,30000\n"] {
+      expect_refused(settle(file, "--simulate --simulate"), "--simulate was given twice")
+    }
   })
 }
 
@@ -931,4 +933,202 @@ test "a slab that's spelled as no diary's amount could be is refused" with scena
   slab = each("25.000:1", "1e3:1", "25000:.5")
   file = "{header}\n2026-04-02,Asha,order,Gupta,I1,30000\n"
   with_tool(() => expect_refused(settle(file, "--slab {slab}"), "--slab"))
+}
+
+test "a close's petty notes are numbered as the device first heard of each shop, even at a year's end"
+    with scenarios {
+  rows = """
+    2026-12-20,Asha,order,Verma,I1,30000
+    2026-12-21,Asha,order,Das,I2,26000
+    2026-12-22,Asha,order,Das,I3,700
+    2026-12-23,Asha,order,Verma,I4,900
+    2026-12-31,Ravi,meet,Meena,,
+    2027-02-10,Meena,return,I3,R1,300
+    2027-02-11,Ravi,order,Das,I5,25000
+    """
+  output = """
+    Das, 2026-12, in rupees
+    Date        Document             Purchases  Credit  Evidence
+    2026-12-21  Order I2             26,000.00
+    2026-12-21  Credit note Asha-N2             260.00  I2 = 26,000.00
+    2026-12-22  Order I3                700.00
+    2027-01-01  Credit note Asha-N4               7.00  Asha-N2 + I3 = 26,700.00
+    2027-02-10  Return R1              -300.00          against I3
+    2027-02-12  Reversal Asha-N5                 -3.00  Asha-N4 + R1 = 26,400.00
+                Net                  26,400.00  264.00
+                Due at 1%                       264.00
+
+    Das, 2027-02, in rupees
+    Date        Document             Purchases  Credit  Evidence
+    2027-02-11  Order I5             25,000.00
+    2027-02-11  Credit note Ravi-N1             250.00  I5 = 25,000.00
+                Net                  25,000.00  250.00
+                Due at 1%                       250.00
+
+    Verma, 2026-12, in rupees
+    Date        Document             Purchases  Credit  Evidence
+    2026-12-20  Order I1             30,000.00
+    2026-12-20  Credit note Asha-N1             300.00  I1 = 30,000.00
+    2026-12-23  Order I4                900.00
+    2027-01-01  Credit note Asha-N3               9.00  Asha-N1 + I4 = 30,900.00
+                Net                  30,900.00  309.00
+                Due at 1%                       309.00
+
+    Total for 2026-12: 2 shops, purchases 57,300.00, credit 573.00
+    Total for 2027-02: 1 shop, purchases 25,000.00, credit 250.00
+    Slips: 6 taken, 0 entered again
+    Every device holds these same documents, and the purchases match the shops' real trade.
+
+    """
+  with_tool(() => expect_printed(settle("{header}\n{rows}\n", "--min-note 100"), output))
+}
+
+test "a slab can be 0% or 100%, and an order can be for 100 crore" with scenarios {
+  rows = """
+    2026-04-01,Asha,order,Das,I1,999.99
+    2026-04-02,Asha,order,Gupta,I2,1000000000
+    2026-04-03,Ravi,return,I2,R1,0.01
+    """
+  output = """
+    Das, 2026-04, in rupees
+    Date        Document   Purchases  Credit  Evidence
+    2026-04-01  Order I1      999.99
+                Net           999.99    0.00
+                Due at 0%               0.00
+
+    Gupta, 2026-04, in rupees
+    Date        Document                     Purchases             Credit  Evidence
+    2026-04-02  Order I2             1,00,00,00,000.00
+    2026-04-02  Credit note Asha-N1                     1,00,00,00,000.00  I2 = 1,00,00,00,000.00
+    2026-04-03  Return R1                        -0.01                     against I2
+    2026-04-04  Reversal Asha-N2                                    -0.01  Asha-N1 + R1 = 99,99,99,999.99
+                Net                    99,99,99,999.99    99,99,99,999.99
+                Due at 100%                               99,99,99,999.99
+
+    Total for 2026-04: 2 shops, purchases 1,00,00,00,999.98, credit 99,99,99,999.99
+    Slips: 3 taken, 0 entered again
+    Every device holds these same documents, and the purchases match the shops' real trade.
+
+    """
+  with_tool(
+    () => expect_printed(settle("{header}\n{rows}\n", "--slab 1000:100 --slab 0:0"), output)
+  )
+}
+
+test "a joiner makes another shop, though the two names look alike" with scenarios {
+  rows = """
+    2026-04-01,Asha,order,लक्ष्मी,I1,20000
+    2026-04-02,Asha,order,लक्\u{200d}ष्मी,I2,20000
+    2026-04-03,Asha,order,लक्ष्मी\u{200b},I3,5000
+    """
+  output = """
+    लक्ष्मी, 2026-04, in rupees
+    Date        Document             Purchases  Credit  Evidence
+    2026-04-01  Order I1             20,000.00
+    2026-04-03  Order I3              5,000.00
+    2026-04-03  Credit note Asha-N1             250.00  I1 + I3 = 25,000.00
+                Net                  25,000.00  250.00
+                Due at 1%                       250.00
+
+    लक्\u{200d}ष्मी, 2026-04, in rupees
+    Date        Document   Purchases  Credit  Evidence
+    2026-04-02  Order I2   20,000.00
+                Net        20,000.00    0.00
+                Due at 0%               0.00
+
+    Total for 2026-04: 2 shops, purchases 45,000.00, credit 250.00
+    Slips: 3 taken, 0 entered again
+    Every device holds these same documents, and the purchases match the shops' real trade.
+
+    """
+  with_tool(() => expect_printed(settle("{header}\n{rows}\n"), output))
+}
+
+test "a simulated diary closes only after its last month, and its meetings move nothing"
+    with scenarios {
+  rows = """
+    2026-04-29,Asha,order,Gupta,I1,30000
+    2026-04-30,Ravi,order,Gupta,I2,500
+    2026-05-02,Ravi,meet,Asha,,
+    2026-05-03,Ravi,order,Das,I3,60000
+    """
+  output = """
+    Das, 2026-05, in rupees
+    Date        Document             Purchases    Credit  Evidence
+    2026-05-03  Order I3             60,000.00
+    2026-05-03  Credit note Ravi-N1             1,200.00  I3 = 60,000.00
+                Net                  60,000.00  1,200.00
+                Due at 2%                       1,200.00
+
+    Gupta, 2026-04, in rupees
+    Date        Document             Purchases  Credit  Evidence
+    2026-04-29  Order I1             30,000.00
+    2026-04-29  Credit note Asha-N1             300.00  I1 = 30,000.00
+    2026-04-30  Order I2                500.00
+    2026-05-04  Credit note Asha-N2               5.00  Asha-N1 + I2 = 30,500.00
+                Net                  30,500.00  305.00
+                Due at 1%                       305.00
+
+    Total for 2026-04: 1 shop, purchases 30,500.00, credit 305.00
+    Total for 2026-05: 1 shop, purchases 60,000.00, credit 1,200.00
+    Slips: 3 taken, 0 entered again
+    Messages: 16 sent, 0 lost, 0 late, 0 repeated
+    Devices: 10 days offline, 0 crashes, 0 of them during a save
+    Every device holds these same documents, and the purchases match the shops' real trade.
+
+    """
+  options = "--simulate --offline 100 --crashes 0 --repeats 0 --min-note 100"
+  with_tool(() => expect_printed(settle("{header}\n{rows}\n", options), output))
+}
+
+test "a seed gives the same statements and counts, through every kind of fault" with scenarios {
+  output = """
+    Shop 1, 2026-04, in rupees
+    Date        Document            Purchases   Credit  Evidence
+    2026-04-20  Order D3-S1         23,346.51
+    2026-04-24  Order D3-S2         12,768.56
+    2026-04-24  Credit note D2-N1               361.15  D3-S1 + D3-S2 = 36,115.07
+    2026-04-24  Credit note D3-N1               361.15  D3-S1 + D3-S2 = 36,115.07
+                  offset of D3-N1              -361.15
+    2026-04-26  Order D2-S1         16,994.91
+    2026-04-26  Credit note D2-N2               701.04  D2-N1 + D2-S1 = 53,109.98
+    2026-04-27  Return D3-S3       -16,854.20
+    2026-04-27  Credit note D1-N1               701.04  D2-N1 + D2-S1 = 53,109.98
+                  offset of D1-N1              -701.04
+    2026-04-27  Reversal D3-N2                 -699.64  D2-N2 + D3-S3 = 36,255.78
+    2026-04-28  Reversal D1-N2                 -699.64  D2-N2 + D3-S3 = 36,255.78
+                  offset of D1-N2               699.64
+                Net                 36,255.78   362.55
+                Due at 1%                       362.55
+
+    Shop 1, 2026-05, in rupees
+    Date        Document       Purchases  Credit  Evidence
+    2026-05-01  Order D1-S1    23,458.61
+    2026-05-02  Return D2-S2  -23,291.39
+    2026-05-03  Order D2-S3    19,346.93
+                Net            19,514.15    0.00
+                Due at 0%                   0.00
+
+    Slips: 7 taken, 3 entered again
+    Messages: 325 sent, 55 lost, 45 late, 49 repeated
+    Devices: 28 days offline, 44 crashes, 8 of them during a save
+    Every device holds these same documents, and the purchases match the shops' real trade.
+
+    """
+  trade = "--seed 8 --devices 3 --shops 1 --start 2026-04-10 --days 25"
+  faults = "--offline 50 --crashes 40 --repeats 30 --loss 20 --delays 30"
+  with_tool(() => expect_printed(run_command("{trade} {faults}"), output))
+}
+
+test "9999-12-31 is refused for having no next day, even when it's also too distant"
+    with scenarios {
+  rows = "2026-04-02,Asha,order,Gupta,I1,30000\n9999-12-31,Asha,order,Gupta,I2,500"
+  reason = "line 3 of the diary: its date leaves no day to reconcile on"
+  with_tool(() => expect_refused(settle("{header}\n{rows}\n"), reason))
+}
+
+test "a bare CR inside quotes is refused as a line break" with scenarios {
+  rows = "2026-04-02,Asha,order,Gupta,I1,30000\n\n2026-04-03,Asha,order,\"Das\rSons\",I2,500"
+  reason = "line 4 of the diary: a cell can't hold a line break"
+  with_tool(() => expect_refused(settle("{header}\n{rows}\n"), reason))
 }
