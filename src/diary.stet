@@ -20,6 +20,11 @@ pub data Row { date: time.Date, person: Text, event: Event }
 pub data Step { date: time.Date, action: Action }
 pub type Action = visit(Visit) | meet(person: DeviceId, other: DeviceId)
 
+// The day on which the devices close, if no more steps come before they do.
+pub fn Step.closing_day(self) -> time.Date {
+  @date.plus_days(1) else panic("a diary refuses a date with no next day")
+}
+
 // A slip, as it was first entered.
 pub data Entry { details: Details, visit: Visit }
 

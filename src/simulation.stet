@@ -1,4 +1,4 @@
-// Runs the devices through days of trade and faults, and then lets them reconcile.
+// Runs the devices through days of trade and faults, and then closes.
 import random
 import time
 import ./books { AccountId, Accounts, Books }
@@ -19,7 +19,7 @@ pub data Plan {
   source: Source,
   scheme: Scheme,
   start: time.Date,
-  closing: time.Date,          // The day after the last day of trade, for the last reconciliation.
+  closing: time.Date,          // The day after the last day of trade, on which the run ends.
   faults: Faults = Faults {},  // Its `repeats` is also the chance that a slip is entered twice.
   offline: Percent = 0,        // The share of days that a device spends out of touch.
   crashes: Percent = 0,        // The share of days on which a device crashes.
@@ -29,12 +29,7 @@ pub data Plan {
 pub fn Plan.of_diary(take diary: Diary, scheme: Scheme, contact: Contact = :meetings) -> Plan {
   // With no rows there are no days of trade, and it doesn't matter when.
   start = diary.steps.first()?.date else time.Date { year: 1970, month: 1, day: 1 }
-  closing = if diary.steps.last() is some(last) {
-    last.date.plus_days(1) else panic("a diary refuses a date with no next day")
-  } else {
-    start
-  }
-
+  closing = diary.steps.last()?.closing_day() else start
   Plan { devices: diary.people.size, source: :diary(diary, contact), scheme, start, closing }
 }
 
@@ -162,8 +157,6 @@ pub fn run(plan: Plan) -> Outcome {
     :diary(diary, contact) => world.run_diary(diary, contact)
   }
 
-  world.reconcile()
-
   var devices = List<Device>()
   for node in take world.nodes { devices.push(node.device) }
   Outcome { devices, visits, traffic: world.network.traffic, mishaps: world.mishaps }
@@ -190,6 +183,7 @@ fn World.run_made_up(edit self, shops: Count) -> List<Visit> {
     visits.append(todays)
   }
 
+  @close(@plan.closing)
   visits
 }
 
@@ -206,13 +200,14 @@ fn World.run_diary(edit self, diary: Diary, contact: Contact) -> List<Visit> {
 
 // Nothing goes wrong, and devices are in touch only when their people meet or a month closes.
 fn World.replay(edit self, steps: [Step]) {
-  for step in steps {
-    // This has to be just what a diary that ended here would do, since its notes may be booked.
-    if step.date.year_month() > @today.year_month() {
-      @today = @today.plus_days(1) else panic("this step's date is later")
-      @reconcile()
-    }
+  for month in steps.chunks_by(step => step.date.year_month()) { @replay_month(month) }
+}
 
+// It sees no later step, so adding months to a diary can't change a note that has been booked.
+fn World.replay_month(edit self, steps: [Step]) {
+  require not steps.is_empty()
+
+  for step in steps {
     @today = step.date
     match step.action {
       :visit(visit) => @enter(visit)
@@ -223,7 +218,7 @@ fn World.replay(edit self, steps: [Step]) {
     }
   }
 
-  @today = @plan.closing
+  @close(steps[steps.size - 1].closing_day())
 }
 
 fn World.hear(edit self, id: DeviceId, peer: DeviceId) {
@@ -244,6 +239,8 @@ fn World.simulate(edit self, steps: [Step]) {
 
     @run_day(todays)
   }
+
+  @close(@plan.closing)
 }
 
 fn World.run_day(edit self, visits: [Visit]) {
@@ -337,8 +334,10 @@ fn World.gossip(edit self) {
   @end_round()
 }
 
-// The faults stop, though late messages still come, and the devices agree on the exact credit.
-fn World.reconcile(edit self) {
+// The faults stop, though late messages still come. The devices reconcile and issue what's held
+// back, so that they agree on the exact credit.
+fn World.close(edit self, day: time.Date) {
+  @today = day
   @network.faults = Faults {}
   for edit node in @nodes {
     node.is_offline = false

@@ -228,13 +228,13 @@ test "a device crashes in a merge, if that's its first save since the crash came
     == foreseen.nodes.count(node => node.crash_stage is some(0..=1))
 }
 
-test "the faults stop for the reconciliation, which waits for every late message" {
+test "the faults stop for a close, which waits for every late message" {
   var world = strangers(Plan { ..calm(1, 2), faults: Faults { delays: 100 } })
   for _ in 0..10 { world.ask(0, 1) }
   world.nodes[0].is_offline = true
   world.nodes[1].crash_stage = 0
 
-  world.reconcile()
+  world.close(world.today)
   expect world.journal_sizes() == [2, 2] and world.network.is_empty()
   expect world.mishaps.crashes == 0 and world.network.traffic.delayed == 10
 }
