@@ -5,8 +5,10 @@ import ./diary { Amount }
 import ./diary_file { BadRow, parse_amount, parse_diary }
 import ./money { rupees }
 import ./network { Faults, Percent }
+import ./outcome { Outcome }
+import ./plan { Plan }
 import ./scheme { Scheme, Slab }
-import ./simulation { Outcome, Plan }
+import ./simulation
 import ./source { Source }
 import ./statement { month_totals, statement }
 import ./trade { Count }

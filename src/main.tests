@@ -4,9 +4,9 @@ import server/scenarios { CommandResult, run_command, start_command, write_file 
 import ./diary { Row }
 import ./model { first_uses, rebate_due, standard_slabs, statements_for }
 import ./network { Traffic }
+import ./outcome { Mishaps }
 import ./samples { Jotting, Minimum, Rung, good_rows, header, rising_slabs }
 import ./scheme { Rate }
-import ./simulation { Mishaps }
 
 fn with_tool(scene: fn()) { scenarios.run(main, autostart: false, scene) }
 

@@ -1,10 +1,12 @@
-// Short ways for tests to write dates, slips, records, schemes and diaries.
+// Short ways for tests to write dates, slips, records, schemes, plans and diaries.
 import time
 import ./books { AccountId, Record, ShopId }
 import ./diary { Amount, Details, Diary, Row }
 import ./documents { DeviceId, Price, Serial, Slip }
 import ./model { may_follow, standard_slabs }
+import ./plan { Plan }
 import ./scheme { Rate, Scheme, Slab }
+import ./trade { Count }
 
 // A day in April 2026.
 pub fn day(number: Int) -> time.Date {
@@ -55,6 +57,18 @@ pub fn holding_back(min_note: Price, slabs: [Slab] = standard_slabs) -> Scheme {
   var scheme = scheme_of(slabs)
   scheme.min_note = min_note
   scheme
+}
+
+// Five weeks of made-up trade, with no faults.
+pub fn calm(seed: Int, devices: Count) -> Plan {
+  Plan {
+    seed,
+    devices,
+    source: :made_up(2),
+    scheme: Scheme.standard(),
+    start: day(10),
+    closing: time.Date { year: 2026, month: 5, day: 15 },
+  }
 }
 
 pub fn sale(date: time.Date, person: Str, shop: Str, number: Str, price: Amount) -> Row {

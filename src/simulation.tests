@@ -1,24 +1,14 @@
-import ./device { Batch }
 import ./diary { Row }
 import ./model { expect_reconciled, standard_slabs }
+import ./money { Paise }
+import ./network { Percent, Traffic }
 import ./samples {
-  Jotting, Minimum, Rung, april, day, diary_of, good_rows, holding_back, meeting, order, return_row,
-  rising_slabs, sale, scheme_of, slip_record,
+  Jotting, Minimum, Rung, april, calm, day, diary_of, good_rows, holding_back, meeting, order,
+  return_row, rising_slabs, sale, scheme_of,
 }
-import ./scheme { Rate, Slab }
+import ./scheme { Rate, Scheme, Slab }
 
 type Few = Int where 1 <= it <= 5
-
-fn calm(seed: Int, devices: Count) -> Plan {
-  Plan {
-    seed,
-    devices,
-    source: :made_up(2),
-    scheme: Scheme.standard(),
-    start: day(10),
-    closing: time.Date { year: 2026, month: 5, day: 15 },
-  }
-}
 
 fn expect_exact(outcome: Outcome, slabs: [Slab]) {
   expect outcome.discrepancy() is none
@@ -253,37 +243,6 @@ test "trade stops before the closing day, and no note is dated before its slips 
   }
 }
 
-test "the closing check notices a device that's ahead, and a slip that no device has" {
-  var outcome = run(calm(1, 2))
-  extra = Visit { person: 0, account: outcome.visits[0].account, slip: order(0, 9_999, 1) }
-  outcome.visits.push(extra)
-  expect outcome.discrepancy() == :wrong_purchases
-
-  outcome.devices[0].enter(extra.account, extra.slip, day(30))
-  expect outcome.discrepancy() == :devices_differ
-}
-
-test "the closing check notices a shop that the devices or the trade lack, even at a net of zero" {
-  rows = [sale(day(1), "Asha", "Gupta", "A", 500), return_row(day(1), "Asha", "A", "R", 500)]
-  outcome = run(Plan.of_diary(diary_of(rows), Scheme.standard()))
-  expect outcome.discrepancy() is none
-  expect Outcome { ..outcome, visits: [] }.discrepancy() == :wrong_purchases
-  expect Outcome { ..outcome, devices: [] }.discrepancy() == :wrong_purchases
-}
-
-test "the closing check notices an account that only one device has, or that it alone lacks" {
-  var outcome = run(calm(1, 3))
-  odd = each(0..3)
-  (own_shop, others_shop) = each<(Size?, Size?)>((7, none), (none, 7), (7, 8))
-  for id, edit device in outcome.devices {
-    shop = (if id == odd { own_shop } else { others_shop }) else continue
-    record = slip_record(april(shop), order(0, 9_999, 1))
-    device.receive(9, Batch { start: 0, records: [record] }, day(30))
-  }
-
-  expect outcome.discrepancy() == :devices_differ
-}
-
 // Who issued each note, on which day of the month, and for how much.
 fn notes_from(
   rows: [Row],
@@ -412,14 +371,6 @@ test "waiting slips that cancel out get no note" {
     return_row(day(3), "Asha", "B", "R", 500_00),
   ]
   expect notes_from(rows, scheme: holding_back(100_00)) == [(0, 1, 300_00)]
-}
-
-test "the closing check notices a note that's still held back" {
-  visit = Visit { person: 0, account: april(0), slip: order(0, 1, 30_000_00) }
-  var device = Device.new(0, holding_back(500_00))
-  device.enter(visit.account, visit.slip, day(1))
-  outcome = Outcome { devices: [device], visits: [visit], traffic: Traffic {}, mishaps: Mishaps {} }
-  expect outcome.discrepancy() == :wrong_credit
 }
 
 test "a diary with no slips reconciles, with or without people" {

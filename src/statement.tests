@@ -1,8 +1,9 @@
 import ./diary
 import ./documents { Slip }
+import ./plan { Plan }
 import ./samples { april, day, diary_of, order, return_row, returned, sale, serial }
 import ./scheme { Scheme }
-import ./simulation { Plan }
+import ./simulation
 
 fn Account.merge(edit self, other: Account) {
   for _, document in other.documents { _ = @add(document) }
