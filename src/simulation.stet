@@ -1,4 +1,7 @@
-// Runs the devices through days of trade and faults, and then closes.
+// The world that the devices run in, where they enter slips, save, ask each other for news and
+// close. Its two parts are the two ways to take it through a plan's trade.
+part simulation/days, simulation/replay
+
 import random
 import time
 import ./device { Device }
@@ -9,9 +12,6 @@ import ./outcome { Mishaps, Outcome }
 import ./plan { Plan }
 import ./source { Contact }
 import ./trade { Count, Trade, Visit }
-
-const rounds_per_day = 3
-const max_spell_days = 5
 
 // A device and its circumstances.
 type Node {
@@ -66,21 +66,6 @@ fn World.new(plan: Plan) -> World {
   }
 }
 
-// Returns the slips that were taken.
-fn World.run_made_up(edit self, shops: Count) -> List<Visit> {
-  // Trade has its own generator, so that a seed gives the same trade whatever the faults are.
-  var trade = Trade.new(@plan.devices, shops, random.stream(@plan.seed, 0))
-  var visits = List<Visit>()
-  while @today < @plan.closing {
-    todays = trade.visits(@today)
-    @run_day(todays)
-    visits.append(todays)
-  }
-
-  @close(@plan.closing)
-  visits
-}
-
 // Returns the slips that were taken, each once.
 fn World.run_diary(edit self, diary: Diary, contact: Contact) -> List<Visit> {
   match contact {
@@ -90,96 +75,6 @@ fn World.run_diary(edit self, diary: Diary, contact: Contact) -> List<Visit> {
 
   @mishaps.slips_entered_again += diary.repeats()
   diary.entries.map(entry => entry.visit)
-}
-
-// Nothing goes wrong, and devices are in touch only when their people meet or a month closes.
-fn World.replay(edit self, steps: [Step]) {
-  for month in steps.chunks_by(step => step.date.year_month()) { @replay_month(month) }
-}
-
-// It sees no later step, so adding months to a diary can't change a note that has been booked.
-fn World.replay_month(edit self, steps: [Step]) {
-  require not steps.is_empty()
-
-  for step in steps {
-    @today = step.date
-    match step.action {
-      :visit(visit) => @enter(visit)
-      :meet(person, other) => {
-        @hear(person, other)
-        @hear(other, person)
-      }
-    }
-  }
-
-  @close(steps[steps.size - 1].closing_day())
-}
-
-fn World.hear(edit self, id: DeviceId, peer: DeviceId) {
-  batch = @nodes[peer].device.answer(@nodes[id].device.request(peer))
-  @nodes[id].device.receive(peer, batch, @today)
-  @nodes[id].device.save()
-}
-
-// Runs every day, even one with no rows. The network takes the place of the meetings.
-fn World.simulate(edit self, steps: [Step]) {
-  var next = 0
-  while @today < @plan.closing {
-    var todays = List<Visit>()
-    while steps.get(next) is some(step) and step.date == @today {
-      if step.action is :visit(visit) { todays.push(visit) }
-      next += 1
-    }
-
-    @run_day(todays)
-  }
-
-  @close(@plan.closing)
-}
-
-fn World.run_day(edit self, visits: [Visit]) {
-  // A repeat leaves no trace on a device, so no test could tell if one were only counted.
-  claim if succeeds {
-    Device.enter.calls.size
-      == visits.size + @mishaps.slips_entered_again - old @mishaps.slips_entered_again
-  }
-
-  @choose_faults()
-
-  @stage = 0
-  for visit in visits {
-    @enter(visit)
-    if happens(edit @rng, @plan.faults.repeats) {
-      @mishaps.slips_entered_again += 1
-      @enter(visit)
-    }
-  }
-
-  for round in 1..=rounds_per_day {
-    @stage = round
-    @gossip()
-  }
-
-  for id in 0..@nodes.size {
-    if @nodes[id].crash_stage is not none { @crash(id, 0) }
-  }
-
-  @today = @today.plus_days(1) else panic("the closing date is later")
-}
-
-fn World.choose_faults(edit self) {
-  for edit node in @nodes {
-    if node.spell_days == 0 {
-      node.is_offline = happens(edit @rng, @plan.offline)
-      node.spell_days = @rng.between(1, max_spell_days)
-    }
-
-    node.spell_days -= 1
-    if node.is_offline { @mishaps.offline_days += 1 }
-
-    is_due = happens(edit @rng, @plan.crashes)
-    node.crash_stage = if is_due { @rng.between(0, rounds_per_day) } else { none }
-  }
 }
 
 // After a crash the salesperson can't tell whether the slip was saved, and so enters it again.
@@ -214,18 +109,6 @@ fn World.crash(edit self, id: DeviceId, written: Size) {
   @nodes[id].crash_stage = none
   @nodes[id].device.crash(written, @today)
   @mishaps.crashes += 1
-}
-
-// One round, in which each device that's online asks one other for news.
-fn World.gossip(edit self) {
-  count = @nodes.size
-  for id in 0..count {
-    if count > 1 and not @nodes[id].is_offline {
-      @ask(id, (id + @rng.between(1, count - 1)) % count)
-    }
-  }
-
-  @end_round()
 }
 
 // The faults stop, though late messages still come. The devices reconcile and issue what's held
