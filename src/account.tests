@@ -1,4 +1,4 @@
-import ./samples { day, holding_back, order, returned, serial }
+import ./samples { day, holding_back, merge, order, returned, serial }
 
 fn account_of(documents: [Document], scheme: Scheme = Scheme.standard()) -> Account {
   var account = Account.new(scheme)
@@ -10,10 +10,6 @@ fn Account.settle_on(edit self, device: Size) -> List<Paise> {
   @settle(serial(device, @documents.size), day(1)).map(document => document.credit())
 }
 
-fn Account.merge(edit self, other: Account) {
-  for _, document in other.documents { _ = @add(document) }
-}
-
 test "two devices that correct the same error make one effective correction" {
   var first = account_of([:slip(order(0, 1, 15_000_00)), :slip(order(1, 1, 15_000_00))])
   var second = copy first
@@ -21,12 +17,12 @@ test "two devices that correct the same error make one effective correction" {
   expect second.settle_on(1) == [300_00]
 
   // Both notice the overlap too, and their offsets turn out to be one document.
-  first.merge(second)
-  second.merge(first)
+  merge(edit first, second)
+  merge(edit second, first)
   expect first.net_credit() == 600_00
   expect first.settle_on(0) == [-300_00]
   expect second.settle_on(1) == [-300_00]
-  first.merge(second)
+  merge(edit first, second)
   expect first.documents == second.documents
   expect first.net_credit() == 300_00
   expect first.settle_on(0).is_empty()
@@ -40,7 +36,7 @@ test "two devices that reverse the same credit make one effective reversal" {
   expect first.settle_on(0) == [-250_00]
   expect second.settle_on(1) == [-250_00]
 
-  first.merge(second)
+  merge(edit first, second)
   expect first.settle_on(0) == [250_00]
   expect first.net_credit() == 0
 }
@@ -51,7 +47,7 @@ test "notes on different evidence are replaced by what the merged purchases earn
   expect first.settle_on(0) == [300_00]
   expect second.settle_on(1) == [400_00]
 
-  first.merge(second)
+  merge(edit first, second)
   expect first.settle_on(0) == [-400_00, 1_100_00]
   expect first.purchases() == 70_000_00 and first.net_credit() == 1_400_00
 }
@@ -63,7 +59,7 @@ test "an overlap is offset even if the note that makes up the difference is held
   expect first.settle_on(0) == [300_00]
   expect second.settle_on(1) == [260_00]
 
-  first.merge(second)
+  merge(edit first, second)
   expect first.settle_on(0) == [-260_00]
   expect first.purchases() == 36_000_00 and first.net_credit() == 300_00
 }
@@ -91,7 +87,7 @@ test "an offset has to cancel exactly a note that has fallen" {
   var rival = copy account
   _ = account.settle_on(0)
   _ = rival.settle_on(1)
-  account.merge(rival)
+  merge(edit account, rival)
   expect account.add(:offset(Offset {
     note: serial(0, 1),
     amount: -300_00,

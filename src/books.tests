@@ -1,12 +1,7 @@
+import ./model { notes_in }
 import ./samples { april, day, holding_back, order, serial, slip_record }
 
-fn note_serials(posting: Posting) -> List<Serial> {
-  posting.added.filter_map(record => if record.document is :note(note) {
-    note.serial
-  } else {
-    none
-  })
-}
+fn note_serials(records: [Record]) -> List<Serial> { notes_in(records).map(note => note.serial) }
 
 test "each shop and each month has its own total" {
   may = AccountId { shop: 0, month: time.YearMonth { year: 2026, month: 5 } }
@@ -37,11 +32,11 @@ test "a device's notes form one series, which it picks up again from its records
     [slip_record(april(0), order(3, 1, 30_000_00)), slip_record(april(1), order(3, 2, 30_000_00))],
     day(1),
   )
-  expect note_serials(posting) == [serial(3, 1), serial(3, 2)]
+  expect note_serials(posting.added) == [serial(3, 1), serial(3, 2)]
 
   var restarted = Books.new(3, Scheme.standard())
   _ = restarted.post(posting.added, day(2))
-  expect note_serials(restarted.post([slip_record(april(0), order(3, 3, 100_00))], day(2)))
+  expect note_serials(restarted.post([slip_record(april(0), order(3, 3, 100_00))], day(2)).added)
     == [serial(3, 3)]
 }
 
@@ -53,7 +48,7 @@ test "each shop's month waits by itself, and a note that's held back uses up no 
     expect books.post([record], day(1)).added == [record]
   }
 
-  expect note_serials(books.post([slip_record(may, order(0, 3, 20_000_00))], day(2)))
+  expect note_serials(books.post([slip_record(may, order(0, 3, 20_000_00))], day(2)).added)
     == [serial(0, 1)]
 }
 
@@ -63,8 +58,8 @@ test "a release takes the next number, but only if a note was held back" {
     _ = books.post([slip_record(april(shop), order(0, shop, price))], day(1))
   }
 
-  released = List.filled_by(4, shop => Posting { added: books.release(april(shop), day(2)) })
-  expect released.map(posting => note_serials(posting)) == [[], [], [serial(0, 2)], [serial(0, 3)]]
+  released = List.filled_by(4, shop => note_serials(books.release(april(shop), day(2))))
+  expect released == [[], [], [serial(0, 2)], [serial(0, 3)]]
 }
 
 test "what came before a refused record is still settled" {

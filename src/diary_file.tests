@@ -1,5 +1,5 @@
 import random
-import ./samples { day, diary_of, header, meeting, return_row, sale }
+import ./samples { day, diary_of, header, meeting, return_row, sale, two_decimals }
 
 fn refusal(file: [u8]) -> Text {
   _ = parse_diary(file) catch bad { return "{bad.line}: {bad.reason.unquoted()}" }
@@ -169,7 +169,7 @@ test "any other character is kept in a name or a number, even a joiner" (drawn: 
 test "an amount can be written with two decimals, and without the zeros that end them" (
   amount: Amount,
 ) {
-  text = "{amount / 100}.{(amount % 100).zero_pad(2)}"
+  text = two_decimals(amount)
   expect parse_amount(text) == amount
   expect parse_amount(text.trim_suffix("0")) == amount
   expect parse_amount(text.trim_suffix(".00")) == amount

@@ -5,7 +5,7 @@ import ./diary { Row }
 import ./model { first_uses, rebate_due, standard_slabs, statements_for }
 import ./network { Traffic }
 import ./outcome { Mishaps }
-import ./samples { Jotting, Minimum, Rung, good_rows, header, rising_slabs }
+import ./samples { Jotting, Minimum, Rung, good_rows, header, rising_slabs, two_decimals }
 import ./scheme { Rate }
 
 fn with_tool(scene: fn()) { scenarios.run(main, autostart: false, scene) }
@@ -14,29 +14,42 @@ fn paise(word: Str) -> Int {
   word.replace(",", "").replace(".", "").to_int() else panic("{word} isn't an amount")
 }
 
-// Each statement's title, purchases and net credit, found by adding up its printed rows.
-fn add_up(output: Str) -> List<(Text, Int, Int)> {
-  var totals = List<(Text, Int, Int)>(), title = "", purchases = 0, credit = 0
+data PrintedStatement {
+  title: Text = "",
+  purchases: Int = 0,
+  credit: Int = 0,
+  note_rows: List<(Text, Text)> = [],  // The row of each note or offset, after the note's name.
+}
+
+// Reads the statements of shops whose names begin with "Shop", and expects their rows to add up.
+fn read_statements(output: Str) -> List<PrintedStatement> {
+  var statements = List<PrintedStatement>(), current = PrintedStatement {}
   for line in output.lines() {
-    match line.words().list() {
-      ["Shop", ..] => {
-        title = line
-        purchases = 0
-        credit = 0
+    words = line.words().list()
+    match words {
+      ["Shop", ..] => current = PrintedStatement { title: line }
+      [_, "Order" | "Return", _, amount, ..] => current.purchases += paise(amount)
+      [_, "Credit", "note", name, amount, ..]
+          | [_, "Reversal", name, amount, ..]
+          | ["offset", "of", name, amount] => {
+        current.credit += paise(amount)
+        current.note_rows.push((name, words.join(" ")))
       }
-      [_, "Order" | "Return", _, amount, ..] => purchases += paise(amount)
-      [_, "Credit", "note", _, amount, ..] => credit += paise(amount)
-      [_, "Reversal", _, amount, ..] | ["offset", "of", _, amount] => credit += paise(amount)
-      ["Net", net_purchases, net_credit] => {
-        expect paise(net_purchases) == purchases and paise(net_credit) == credit
-        totals.push((title, purchases, credit))
+      ["Net", purchases, credit] => {
+        expect paise(purchases) == current.purchases and paise(credit) == current.credit
+        statements.push(current)
       }
-      ["Due", "at", _, amount] => expect paise(amount) == credit
+      ["Due", "at", _, amount] => expect paise(amount) == current.credit
       else => {}
     }
   }
 
-  totals
+  statements
+}
+
+// Each statement's title, purchases and net credit, found by adding up its printed rows.
+fn add_up(output: Str) -> List<(Text, Int, Int)> {
+  read_statements(output).map(printed => (printed.title, printed.purchases, printed.credit))
 }
 
 test "the printed rows add up to the rebate due, which no fault changes" (seed: u16)
@@ -67,8 +80,7 @@ test "any slabs give the rebate that they promise, through crashes too" (
   others: List<(Rung, Rate)>,
 ) with scenarios {
   slabs = rising_slabs([first] + others).reversed()
-  options =
-    slabs.map(slab => "--slab {slab.from / 100}:{slab.rate / 100}.{(slab.rate % 100).zero_pad(2)}")
+  options = slabs.map(slab => "--slab {slab.from / 100}:{two_decimals(slab.rate)}")
   with_tool(() => {
     result = run_command("--seed {seed} --crashes 60 {options.join(" ")}")
     totals = add_up(result.stdout)
@@ -430,7 +442,7 @@ fn file_of(rows: [Row]) -> Text {
     rest = match row.event {
       :slip(slip) => {
         event = if slip.kind is :order { "order" } else { "return" }
-        "{event},{slip.subject},{slip.number},{slip.price / 100}.{(slip.price % 100).zero_pad(2)}"
+        "{event},{slip.subject},{slip.number},{two_decimals(slip.price)}"
       }
       :meet(other) => "meet,{other},,"
     }
@@ -472,7 +484,7 @@ test "each slip of a diary counts once, and no meeting or fault changes a shop's
 
     unmet = settle(file_of(without_meetings(rows)))
     rough = settle(file_of(rows), "--simulate --seed {seed} {faults}")
-    min_note = "--min-note {MinNote { amount: minimum.price }}"
+    min_note = "--min-note {two_decimals(minimum.price)}"
     held = settle(file_of(rows), min_note)
     held_rough = settle(file_of(rows), "--simulate --seed {seed} {faults} {min_note}")
     for result in [met, unmet, rough, held, held_rough] {
@@ -796,15 +808,9 @@ test "each month's close issues what's held back, and reaches people who aren't 
 fn printed_notes(result: CommandResult) -> Map<Text, List<Text>> {
   expect result.exit_code == 0
 
-  var notes = Map<Text, List<Text>>(), title = ""
-  for line in result.stdout.lines() {
-    words = line.words().list()
-    match words {
-      ["Shop", ..] => title = line
-      [_, "Credit", "note", name, ..] | [_, "Reversal", name, ..] | ["offset", "of", name, _] =>
-        notes.get_or_insert(name, [title]).push(words.join(" "))
-      else => {}
-    }
+  var notes = Map<Text, List<Text>>()
+  for printed in read_statements(result.stdout) {
+    for (name, row) in printed.note_rows { notes.get_or_insert(name, [printed.title]).push(row) }
   }
 
   notes
@@ -815,7 +821,7 @@ test "rows of later months never alter, renumber, offset or remove a note that w
   minimum: Minimum,
 ) with scenarios {
   rows = good_rows(pages)
-  options = "--min-note {MinNote { amount: minimum.price }}"
+  options = "--min-note {two_decimals(minimum.price)}"
   with_tool(() => {
     var diary = List<Row>(), booked = Map<Text, List<Text>>()
     for _, month in rows.group_by(row => row.date.year_month()) {

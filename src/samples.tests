@@ -1,5 +1,7 @@
-// Short ways for tests to write dates, slips, records, schemes, plans and diaries.
+// Short ways for tests to write dates, amounts, slips, records, accounts, schemes, plans and
+// diaries.
 import time
+import ./account { Account }
 import ./books { AccountId, Record, ShopId }
 import ./diary { Amount, Details, Diary, Row }
 import ./documents { DeviceId, Price, Serial, Slip }
@@ -11,6 +13,11 @@ import ./trade { Count }
 // A day in April 2026.
 pub fn day(number: Int) -> time.Date {
   time.Date.of(2026, 4, number) else panic("April has 30 days")
+}
+
+// Writes paise as rupees, or a rate as a percent, the way that a diary or an option has them.
+pub fn two_decimals(hundredths: Int) -> Text {
+  "{hundredths / 100}.{(hundredths % 100).zero_pad(2)}"
 }
 
 pub fn serial(device: DeviceId, number: Size) -> Serial { Serial { device, number } }
@@ -27,6 +34,10 @@ pub fn april(shop: ShopId) -> AccountId { AccountId { shop, month: day(1).year_m
 
 pub fn slip_record(account: AccountId, slip: Slip) -> Record {
   Record { account, document: :slip(slip) }
+}
+
+pub fn merge(edit account: Account, other: Account) {
+  for _, document in other.documents { _ = account.add(document) }
 }
 
 // A threshold of up to 1,50,000 rupees, in steps that tests' purchases can land on.

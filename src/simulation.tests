@@ -1,5 +1,5 @@
 import ./diary { Row }
-import ./model { expect_reconciled, standard_slabs }
+import ./model { expect_reconciled, notes_in, standard_slabs }
 import ./money { Paise }
 import ./network { Percent }
 import ./samples { april, calm, day, diary_of, holding_back, meeting, order, return_row, sale }
@@ -46,13 +46,8 @@ fn notes_from(
   outcome = run(Plan { ..Plan.of_diary(diary_of(rows), scheme, contact), offline })
   expect_exact(outcome, standard_slabs)
 
-  var notes = List<(DeviceId, Int, Paise)>()
-  for record in outcome.devices[0].disk.journal {
-    if record.document is :note(note) {
-      notes.push((note.serial.device, note.date.day, note.amount))
-    }
-  }
-
+  notes = notes_in(outcome.devices[0].disk.journal)
+    .map(note => (note.serial.device, Int(note.date.day), note.amount))
   notes.sorted_by(note => (note.1, note.0))
 }
 

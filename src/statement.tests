@@ -1,13 +1,9 @@
 import ./diary
 import ./documents { Slip }
 import ./plan { Plan }
-import ./samples { april, day, diary_of, order, return_row, returned, sale, serial }
+import ./samples { april, day, diary_of, merge, order, return_row, returned, sale, serial }
 import ./scheme { Scheme }
 import ./simulation
-
-fn Account.merge(edit self, other: Account) {
-  for _, document in other.documents { _ = @add(document) }
-}
 
 test "both devices list every document in the same order, with its evidence" {
   var first = Account.new(Scheme.standard()), second = Account.new(Scheme.standard())
@@ -16,11 +12,11 @@ test "both devices list every document in the same order, with its evidence" {
   _ = second.add(:slip(order(1, 1, 50_000_50)))
   _ = second.settle(serial(1, 1), day(1))
 
-  first.merge(second)
+  merge(edit first, second)
   _ = first.settle(serial(0, 2), day(2))
   _ = first.add(:slip(Slip { ..returned(0, 2, 20_000_00), date: day(3) }))
   _ = first.settle(serial(0, 3), day(3))
-  second.merge(first)
+  merge(edit second, first)
 
   expect statement(april(0), each(first, second), :made_up(1)) == """
     Shop 1, 2026-04, in rupees
