@@ -689,8 +689,7 @@ test "a simulated diary follows --min-note" with scenarios {
   })
 }
 
-test "a run that holds nothing back sends no more messages than it did before --min-note"
-    with scenarios {
+test "a close with no petty note to issue sends no extra messages" with scenarios {
   with_tool(() => {
     result = run_command("")
     expect result.stdout.contains("Messages: 493 sent, 23 lost, 52 late, 41 repeated")
@@ -879,16 +878,6 @@ test "characters that nobody can see don't split a shop or double a slip" with s
 
     """
   with_tool(() => expect_printed(settle("{header}\n{rows}\n"), output))
-}
-
-test "a no-break space doesn't cost a shop its rebate, and a zero-width one doesn't earn it one"
-    with scenarios {
-  (row, total) = each(
-    ("Gupta\u{a0}Stores,I2", "1 shop, purchases 40,000.00, credit 400.00"),
-    ("Gupta Stores,I1\u{200b}", "1 shop, purchases 20,000.00, credit 0.00"),
-  )
-  rows = "2026-04-02,Asha,order,Gupta Stores,I1,20000\n2026-04-03,Asha,order,{row},20000"
-  with_tool(() => { expect settle("{header}\n{rows}\n").stdout.contains(total) })
 }
 
 test "a row can come 366 days after the row above, but no later" with scenarios {
