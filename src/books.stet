@@ -87,6 +87,16 @@ spec fn all_follow(accounts: Accounts, scheme: Scheme) -> Bool {
   every _, account in accounts { account.chain.scheme == scheme }
 }
 
+spec fn keeps_schemes(accounts: Accounts, earlier: Accounts) -> Bool {
+  every id: AccountId {
+    accounts.get(id)?.chain.scheme == earlier.get(id)?.chain.scheme
+  }
+}
+
+spec fn is_petty_in(accounts: Accounts, record: Record) -> Bool {
+  accounts.get(record.account) is some(account) and is_petty(record.document, account.chain.scheme)
+}
+
 pub fn Books.new(device: DeviceId, take scheme: Scheme) -> Books { Books { device, scheme } }
 
 // Takes in the records, and then settles the accounts that they changed. Settling waits until the
@@ -121,45 +131,16 @@ pub fn Books.post(edit self, records: [Record], today: time.Date) -> Posting {
     result.added.is_empty() and result.refusal is none
   }
 
-  var posting = take_in(edit @accounts, @scheme, records), changed = Set<AccountId>()
-  for at, record in posting.added {
-    invariant every done in posting.added[..at] { changed.has(done.account) }
-    invariant is_numbered_by(@last_note_number, old @last_note_number, @device, posting.added)
+  var posting = take_in(edit @accounts, @scheme, records)
 
-    _ = changed.add(record.account)
-
-    // After a crash, this is how the device finds its place in its own series of notes.
-    if record.document is :note(note) and note.serial.device == @device {
-      @last_note_number = max(@last_note_number, note.serial.number)
-    }
-  }
+  // After a crash, this is how the device finds its place in its own series of notes.
+  @last_note_number = last_number_after(@last_note_number, @device, posting.added)
 
   spec before_settling = @accounts
-  spec taken = posting.added
-  for id in changed {
-    invariant keeps_all(@accounts, before_settling) and all_follow(@accounts, @scheme)
-    invariant taken.is_prefix_of(posting.added)
-    invariant lists_gains(posting.added, @accounts, old @accounts)
-    invariant every record in posting.added {
-      records.has(record)
-        or (not _rest.has(record.account) and is_correction(@accounts, @device, record))
-    }
-
-    invariant every record in posting.added {
-      records.has(record) or not is_petty(record.document, @scheme)
-    }
-
-    invariant is_numbered_by(@last_note_number, old @last_note_number, @device, posting.added)
-    invariant every other, account in @accounts { _rest.has(other) or account.is_settled() }
-
-    serial = Serial { device: @device, number: @last_note_number + 1 }
-    spec before = @accounts
-    issued = settle(edit @accounts, id, serial, today, :hold_back)
-    proof gains_add_up(old @accounts, posting.added, before, issued, @accounts)
-    if issued.any(record => record.document is :note(_)) { @last_note_number = serial.number }
-    posting.added.append(issued)
-  }
-
+  changed = accounts_of(posting.added)
+  issued = settle_each(edit @accounts, edit @last_note_number, @device, changed, today)
+  proof gains_add_up(old @accounts, posting.added, before_settling, issued, @accounts)
+  posting.added.append(issued)
   posting
 }
 
@@ -171,10 +152,7 @@ pub fn Books.release(edit self, id: AccountId, today: time.Date) -> List<Record>
   claim every record in result { is_correction(@accounts, @device, record) }
   claim is_numbered_by(@last_note_number, old @last_note_number, @device, result)
 
-  serial = Serial { device: @device, number: @last_note_number + 1 }
-  issued = settle(edit @accounts, id, serial, today, :issue)
-  if issued.any(record => record.document is :note(_)) { @last_note_number = serial.number }
-  issued
+  settle(edit @accounts, edit @last_note_number, @device, id, today, :issue)
 }
 
 // Adds each record to its account until one is refused, and settles nothing.
@@ -221,11 +199,63 @@ fn take_in(edit accounts: Accounts, scheme: Scheme, records: [Record]) -> Postin
   Posting { added }
 }
 
-// Settles one account, and returns what it issued.
+// The accounts that the records are in, in the order in which each first comes.
+fn accounts_of(records: [Record]) -> Set<AccountId> {
+  claim every record in records { result.has(record.account) }
+  claim result.is_empty() == records.is_empty()
+
+  var ids = Set<AccountId>()
+  for record in records { ids.add(record.account) }
+  ids
+}
+
+// Settles these accounts in order, holding back petty notes, and returns what it issued.
+fn settle_each(
+  edit accounts: Accounts,
+  edit last_number: Size,
+  device: DeviceId,
+  ids: Set<AccountId>,
+  today: time.Date,
+) -> List<Record> {
+  proved require every id, account in accounts { ids.has(id) or account.is_settled() }
+  claim every _, account in accounts { account.is_settled() }
+  claim keeps_all(accounts, old accounts) and lists_gains(result, accounts, old accounts)
+  claim keeps_schemes(accounts, old accounts)
+  claim every record in result {
+    is_correction(accounts, device, record) and not is_petty_in(accounts, record)
+  }
+
+  claim is_numbered_by(last_number, old last_number, device, result)
+  claim if ids.is_empty() { result.is_empty() }
+
+  var issued = List<Record>()
+  for id in ids {
+    invariant every other, account in accounts { _rest.has(other) or account.is_settled() }
+    invariant keeps_all(accounts, old accounts) and lists_gains(issued, accounts, old accounts)
+    invariant keeps_schemes(accounts, old accounts)
+    invariant every record in issued {
+      not _rest.has(record.account)
+        and is_correction(accounts, device, record)
+        and not is_petty_in(accounts, record)
+    }
+
+    invariant is_numbered_by(last_number, old last_number, device, issued)
+
+    spec before = accounts
+    more = settle(edit accounts, edit last_number, device, id, today, :hold_back)
+    proof gains_add_up(old accounts, issued, before, more, accounts)
+    issued.append(more)
+  }
+
+  issued
+}
+
+// Settles one account, and returns what it issued. A note takes the device's next number.
 fn settle(
   edit accounts: Accounts,
+  edit last_number: Size,
+  device: DeviceId,
   id: AccountId,
-  serial: Serial,
   today: time.Date,
   petty: Petty,
 ) -> List<Record> {
@@ -244,15 +274,36 @@ fn settle(
   }
 
   claim every record in result {
-    record.account == id and is_correction(accounts, serial.device, record)
+    record.account == id and is_correction(accounts, device, record)
   }
 
   claim every record in result {
-    if record.document is :note(note) { note.serial == serial }
+    if record.document is :note(note) {
+      note.serial == Serial { device, number: old last_number + 1 }
+    }
   }
 
+  claim is_numbered_by(last_number, old last_number, device, result)
+
   edit account = accounts.get(id) else panic("a changed account exists")
-  records_of(id, account.settle(serial, today, petty))
+  serial = Serial { device, number: last_number + 1 }
+  issued = records_of(id, account.settle(serial, today, petty))
+  last_number = last_number_after(last_number, device, issued)
+  issued
+}
+
+// The device's last note number, once any of its notes among the records are counted.
+fn last_number_after(earlier: Size, device: DeviceId, records: [Record]) -> Size {
+  claim is_numbered_by(result, earlier, device, records)
+
+  var last = earlier
+  for record in records {
+    if record.document is :note(note) and note.serial.device == device {
+      last = max(last, note.serial.number)
+    }
+  }
+
+  last
 }
 
 fn records_of(id: AccountId, documents: [Document]) -> List<Record> {
