@@ -28,10 +28,13 @@ pub fn Step.closing_day(self) -> time.Date {
 // A slip, as it was first entered.
 pub data Entry { details: Details, visit: Visit }
 
+// A year, even a leap one. A longer gap between two rows is likely to be a mistyped year.
+const max_gap_days = 366
+
 pub table Conflict | message: LogLine {
   earlier_date     | "its date is earlier than the row above"
   no_next_day      | "its date leaves no day to reconcile on"
-  distant_date     | "its date is more than 366 days after the row above"
+  distant_date     | "its date is more than {max_gap_days} days after the row above"
   reused_number    | "its number was used before with another event, subject or amount"
   unknown_order    | "it's a return that names no earlier order"
   excess_return    | "it brings the order's returns above the order's amount"
@@ -158,17 +161,23 @@ pub fn Diary.repeats(self) -> Int {
   @steps.count(step => step.action is :visit(_)) - @entries.size
 }
 
+// A row can have several conflicts, and its message gives the first that's found. So the order of
+// the checks, here and below, is one that a user sees.
 fn Diary.conflict(self, row: Row) -> Conflict? {
-  if @steps.last() is some(above) and row.date < above.date { return :earlier_date }
-  if row.date.plus_days(1) is none { return :no_next_day }
-  if @steps.last() is some(above) and time.days_between(above.date, row.date) > 366 {
-    return :distant_date
-  }
+  if @date_conflict(row.date) is some(conflict) { return conflict }
 
   match row.event {
     :slip(details) => @slip_conflict(details)
     :meet(other) => if other == row.person { :meeting_oneself } else { none }
   }
+}
+
+fn Diary.date_conflict(self, date: time.Date) -> Conflict? {
+  if date.plus_days(1) is none { return :no_next_day }
+
+  above = try @steps.last()
+  gap = time.days_between(above.date, date)
+  if gap < 0 { :earlier_date } else if gap > max_gap_days { :distant_date } else { none }
 }
 
 fn Diary.slip_conflict(self, details: Details) -> Conflict? {

@@ -63,6 +63,8 @@ test "a row that conflicts with those above is refused, and changes nothing" {
     (meeting(too_late, "Asha", "Ravi"), :distant_date),
     (sale(too_late, "Meena", "Das", "B", 100), :distant_date),
     (sale(too_late, "Asha", "Gupta", "A", 100), :distant_date),
+    (meeting(too_late, "Meena", "Meena"), :distant_date),
+    (sale(day(1), "Asha", "gupta", "A", 100), :earlier_date),
     (sale(day(2), "Asha", "gupta", "A", 100), :reused_number),
     (sale(day(2), "Asha", "Gupta", "A", 101), :reused_number),
     (sale(day(2), "Asha", "A", "R", 60), :reused_number),
