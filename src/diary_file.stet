@@ -52,21 +52,32 @@ fn for_each_row(file: [u8], handle: fn(Int, [Text]) fails BadRow) {
     max_row_bytes: system.no_limit,
   })
 
-  for bytes in file.split_inclusive('\n') {
-    // The reader refuses a line that isn't UTF-8.
-    line = if bytes.utf8() is some(text) { as_seen(text).into_bytes() } else { copy bytes }
-
-    // CSV allows line breaks in quotes, but then two stray quotes would hide the rows between them.
-    match reader.add_line(line) {
-      :row if not reader.row.any(cell => cell.has('\r')) => {
-        cells: List<Text> = reader.row.map(cell => cell.trim())
-        if cells.any(cell => not cell.is_empty()) { handle(reader.line, cells) }
-      }
-      :need_input if not reader.is_mid_row() => {}
-      :row | :need_input => fail BadRow { line: reader.line, reason: Mistake.line_break.message }
-      :invalid(kind) => fail BadRow { line: reader.line, reason: "{kind.message()}" }
-    }
+  for line in file.split_inclusive('\n') {
+    cells = read_cells(edit reader, cleaned(line))
+    if cells.any(cell => not cell.is_empty()) { handle(reader.line, cells) }
   }
+}
+
+// Returns the line's trimmed cells, of which a blank line has none.
+fn read_cells(edit reader: csv.LineReader, line: [u8]) -> List<Text> {
+  found = reader.add_line(line)
+  if found is :invalid(kind) {
+    fail BadRow { line: reader.line, reason: "{kind.message()}" }
+  }
+
+  // CSV allows line breaks in quotes, but then two stray quotes would hide the rows between them.
+  ends_inside_quotes = reader.is_mid_row()
+  has_quoted_cr = found is :row and reader.row.any(cell => cell.has('\r'))
+  if ends_inside_quotes or has_quoted_cr {
+    fail BadRow { line: reader.line, reason: Mistake.line_break.message }
+  }
+
+  if found is :row { reader.row.map(cell => cell.trim()) } else { [] }
+}
+
+// A line that isn't UTF-8 is left as it is, for the reader to refuse.
+fn cleaned(line: [u8]) -> List<u8> {
+  if line.utf8() is some(text) { as_seen(text).into_bytes() } else { copy line }
 }
 
 // Drops the characters that nobody can see, and then makes each run of white space one plain space.
