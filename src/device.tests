@@ -1,4 +1,4 @@
-import ./documents { Price }
+import ./money { Price }
 import ./samples { april, day, holding_back, order, serial }
 
 fn new_device(id: DeviceId) -> Device { Device.new(id, Scheme.standard()) }

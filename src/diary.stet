@@ -4,11 +4,9 @@
 // decides which slip a row means and which account that's in, and the devices take its word.
 import time
 import ./books { AccountId }
-import ./documents { DeviceId, Kind, Price, Serial, Slip }
-import ./money { Paise }
-import ./trade { Visit }
-
-pub type Amount = Price where it <= 100_00_00_000_00  // 100 crore.
+import ./documents { DeviceId, Kind, Serial, Slip }
+import ./money { Amount, Paise }
+import ./visit { Visit }
 
 // What a row says of a slip. An order's subject is its shop, and a return's is its order's number.
 pub data Details { kind: Kind, subject: Text, number: Text, price: Amount }

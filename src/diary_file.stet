@@ -2,9 +2,9 @@
 import csv
 import system
 import time
-import ./diary { Amount, Conflict, Details, Diary, Event, Row }
+import ./diary { Conflict, Details, Diary, Event, Row }
 import ./documents { Kind }
-import ./money { parse_hundredths }
+import ./money { parse_amount }
 
 const columns: List<Text> = ["date", "person", "event", "subject", "number", "rupees"]
 
@@ -118,5 +118,3 @@ fn parse_details(kind: Kind, subject: Str, number: Str, rupees: Str) -> Details 
   price = parse_amount(rupees) else fail Mistake.bad_amount
   Details { kind, subject, number, price }
 }
-
-pub fn parse_amount(text: Str) -> Amount? { Amount.of(try parse_hundredths(text)) }

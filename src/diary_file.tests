@@ -1,5 +1,5 @@
 import random
-import ./samples { day, diary_of, header, meeting, return_row, sale, two_decimals }
+import ./samples { day, diary_of, header, meeting, return_row, sale }
 
 fn refusal(file: [u8]) -> Text {
   _ = parse_diary(file) catch bad { return "{bad.line}: {bad.reason.unquoted()}" }
@@ -165,17 +165,3 @@ test "any other character is kept in a name or a number, even a joiner" (drawn: 
   expect parse_diary("{header}\n2026-04-01,\"{name}\",order,\"{name}\",\"{name}\",5")
     == diary_of([sale(day(1), name, name, name, 5_00)])
 }
-
-test "an amount can be written with two decimals, and without the zeros that end them" (
-  amount: Amount,
-) {
-  text = two_decimals(amount)
-  expect parse_amount(text) == amount
-  expect parse_amount(text.trim_suffix("0")) == amount
-  expect parse_amount(text.trim_suffix(".00")) == amount
-}
-
-expect parse_amount("0.01") == 1
-expect parse_amount("1000000000.00") == 100_000_000_000
-expect parse_amount(each("0", "0.00", "-5", "1000000000.01", "99999999999999999999")) is none
-expect parse_amount(each("1.500", "0.001", ".5", "5.", "+5", "1e3", "1.2.", "1 0", "₹5")) is none

@@ -1,6 +1,6 @@
 // The documents that devices exchange about one shop's month. None changes once it's made.
 import time
-import ./money { Paise }
+import ./money { Paise, Price }
 
 pub type DeviceId = Size
 
@@ -10,7 +10,6 @@ pub data Serial { device: DeviceId, number: Size }
 
 Serial is Ordered
 
-pub type Price = Paise where it >= 1
 pub type Kind = order | goods_returned
 
 // An order or a return. Slips are the evidence that notes rest on.

@@ -1,9 +1,8 @@
 import cli
 import io
 import time
-import ./diary { Amount }
-import ./diary_file { BadRow, parse_amount, parse_diary }
-import ./money { rupees }
+import ./diary_file { BadRow, parse_diary }
+import ./money { Amount, parse_amount, rupees }
 import ./network { Faults, Percent }
 import ./outcome { Outcome }
 import ./plan { Plan }

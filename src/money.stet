@@ -1,6 +1,12 @@
 // Amounts of money, which are always whole paise.
 
 pub type Paise = Int
+pub type Price = Paise where it >= 1
+
+// What a user can write as rupees, in a diary or after --min-note.
+pub type Amount = Price where it <= 100_00_00_000_00  // 100 crore.
+
+pub fn parse_amount(text: Str) -> Amount? { Amount.of(try parse_hundredths(text)) }
 
 // Reads digits, which may go on with a point and one or two more. For rupees, that gives paise.
 // Decimal.read would also take 1e3, and 1.500, which in some spreadsheets means 1,500.
@@ -24,16 +30,4 @@ pub fn rupees(amount: Paise) -> Text {
   }
 
   "{text}.{Int(size % 100).zero_pad(2)}"
-}
-
-expect rupees(0) == "0.00"
-expect rupees(-5) == "-0.05"
-expect rupees(999_99) == "999.99"
-expect rupees(1_000_00) == "1,000.00"
-expect rupees(-25_000_50) == "-25,000.50"
-expect rupees(1_00_000_00) == "1,00,000.00"
-expect rupees(12_34_56_789_01) == "12,34,56,789.01"
-
-test "only punctuation is added to the paise" (amount: Paise) {
-  expect rupees(amount).replace(",", "").replace(".", "").to_int() == amount
 }

@@ -3,7 +3,7 @@ import ./books { AccountId, Accounts, Books }
 import ./device { Device }
 import ./money { Paise }
 import ./network { Traffic }
-import ./trade { Visit }
+import ./visit { Visit }
 
 pub data Mishaps {
   offline_days: Int = 0,

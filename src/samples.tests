@@ -3,9 +3,10 @@
 import time
 import ./account { Account }
 import ./books { AccountId, Record, ShopId }
-import ./diary { Amount, Details, Diary, Row }
-import ./documents { DeviceId, Price, Serial, Slip }
+import ./diary { Details, Diary, Row }
+import ./documents { DeviceId, Serial, Slip }
 import ./model { may_follow, standard_slabs }
+import ./money { Amount, Price }
 import ./plan { Plan }
 import ./scheme { Rate, Scheme, Slab }
 import ./trade { Count }

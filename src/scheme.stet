@@ -1,6 +1,5 @@
 // The rebate that a shop is due on a month's purchases, and the least that's worth a note.
-import ./documents { Price }
-import ./money { Paise, parse_hundredths }
+import ./money { Paise, Price, parse_hundredths }
 
 // A rate in hundredths of a percent.
 pub type Rate = Int where 0 <= it <= 10_000

@@ -11,7 +11,8 @@ import ./network { Faults, Message, Network, happens }
 import ./outcome { Mishaps, Outcome }
 import ./plan { Plan }
 import ./source { Contact }
-import ./trade { Count, Trade, Visit }
+import ./trade { Count, Trade }
+import ./visit { Visit }
 
 // A device and its circumstances.
 type Node {

@@ -2,12 +2,11 @@
 import random
 import time
 import ./books { AccountId, ShopId }
-import ./documents { DeviceId, Kind, Price, Serial, Slip }
+import ./documents { DeviceId, Kind, Serial, Slip }
+import ./money { Price }
+import ./visit { Visit }
 
 pub type Count = Int where it >= 1
-
-// A slip, with the person who enters it and the account that it belongs in.
-pub data Visit { person: DeviceId, account: AccountId, slip: Slip }
 
 // Goods that the shop has ordered, and can still send back.
 type Stock { ordered: time.Date, value: Price }
