@@ -78,16 +78,16 @@ fn Options.check_combination(self) {
   }
 }
 
-fn scheme_from(options: Options) -> Scheme {
+fn scheme_from_options(options: Options) -> Scheme {
   claim if succeeds and not options.slabs.is_empty() { is_permutation(result.slabs, options.slabs) }
   claim if succeeds { result.min_note == (options.min_note?.amount else 1) }
 
-  var scheme = scheme_with(options.slabs)
+  var scheme = scheme_from_slabs(options.slabs)
   if options.min_note is some(least) { scheme.min_note = least.amount }
   scheme
 }
 
-fn scheme_with(slabs: [Slab]) -> Scheme {
+fn scheme_from_slabs(slabs: [Slab]) -> Scheme {
   if slabs.is_empty() { return Scheme.standard() }
 
   Scheme.of(slabs.sorted_by(slab => slab.from))
@@ -97,7 +97,7 @@ fn scheme_with(slabs: [Slab]) -> Scheme {
 fn plan_from(options: Options) -> Plan {
   options.check_combination()
   file = options.diary else return with_faults(made_up_plan(options), options)
-  scheme = scheme_from(options)
+  scheme = scheme_from_options(options)
   diary = parse_diary(io.read(file.path()))
   if not options.simulate { return Plan.of_diary(diary, scheme) }
 
@@ -111,7 +111,7 @@ fn made_up_plan(options: Options) -> Plan {
   Plan {
     devices: options.devices else 4,
     source: :made_up(options.shops else 3),
-    scheme: scheme_from(options),
+    scheme: scheme_from_options(options),
     start,
     closing,
   }
@@ -186,7 +186,7 @@ fn main() -> u8 {
   // Its devices followed the slabs and the minimum note that the options gave.
   claim before print_report(outcome, _) {
     any cli.read<Options>(_, _, _, _, _) returned options {
-      every device in outcome.devices { device.books.scheme == scheme_from(options) }
+      every device in outcome.devices { device.books.scheme == scheme_from_options(options) }
     }
   }
 

@@ -13,7 +13,7 @@ pub data Plan {
   source: Source,
   scheme: Scheme,
   start: time.Date,
-  closing: time.Date,          // The day after the last day of trade, on which the run ends.
+  closing: time.Date,          // The day after the last day of trade.
   faults: Faults = Faults {},  // Its `repeats` is also the chance that a slip is entered twice.
   offline: Percent = 0,        // The share of days that a device spends out of touch.
   crashes: Percent = 0,        // The share of days on which a device crashes.

@@ -6,7 +6,8 @@ import ./trade { Count }
 
 pub type Source = made_up(shops: Count) | diary(Diary, Contact)
 
-// How a diary's devices hear from each other before the closing day.
+// How a diary's devices hear from each other when they aren't closing. With meetings they close
+// after each month, and on the network only at the end.
 pub type Contact = meetings | network
 
 pub fn Source.shop_name(self, shop: ShopId) -> Text {

@@ -42,10 +42,10 @@ pub fn month_totals(accounts: Accounts) -> List<Text> {
 type Total { shops: Int = 0, purchases: Paise = 0, credit: Paise = 0 }
 
 // `depth` is 0 for a slip, and for a note it's one more than that of the note that it follows.
-type Row { date: time.Date, depth: Int, rank: (Int, Int), cells: List<Text> }
+type PrintedRow { date: time.Date, depth: Int, rank: (Int, Int), cells: List<Text> }
 
-fn document_rows(account: Account, source: Source) -> List<Row> {
-  var rows = List<Row>(), depths = Map<Serial, Int>()
+fn document_rows(account: Account, source: Source) -> List<PrintedRow> {
+  var rows = List<PrintedRow>(), depths = Map<Serial, Int>()
   for _, document in account.documents {
     match document {
       :slip(slip) => rows.push(slip_row(slip, source))
@@ -59,7 +59,12 @@ fn document_rows(account: Account, source: Source) -> List<Row> {
         some(:note(note)) = account.documents.get(:note(offset.note)) else panic("notes come first")
         title = "  offset of {source.note_name(note.serial)}"
         cells: List<Text> = ["", title, "", rupees(offset.amount)]
-        rows.push(Row { date: note.date, depth: depths[note.serial], rank: rank_of(note), cells })
+        rows.push(PrintedRow {
+          date: note.date,
+          depth: depths[note.serial],
+          rank: rank_of(note),
+          cells,
+        })
       }
     }
   }
@@ -68,7 +73,7 @@ fn document_rows(account: Account, source: Source) -> List<Row> {
   rows
 }
 
-fn slip_row(slip: Slip, source: Source) -> Row {
+fn slip_row(slip: Slip, source: Source) -> PrintedRow {
   title = if slip.kind is :order { "Order" } else { "Return" }
   name = source.slip_name(slip.serial)
   var cells: List<Text> = ["{slip.date}", "{title} {name}", rupees(slip.value())]
@@ -76,10 +81,10 @@ fn slip_row(slip: Slip, source: Source) -> Row {
     cells.append(["", "against {order}"])
   }
 
-  Row { date: slip.date, depth: 0, rank: source.slip_rank(slip.serial), cells }
+  PrintedRow { date: slip.date, depth: 0, rank: source.slip_rank(slip.serial), cells }
 }
 
-fn note_row(note: Note, depth: Int, source: Source) -> Row {
+fn note_row(note: Note, depth: Int, source: Source) -> PrintedRow {
   title = if note.amount < 0 { "Reversal" } else { "Credit note" }
   var evidence = List<Text>()
   if note.follows is some(earlier) { evidence.push(source.note_name(earlier)) }
@@ -92,7 +97,7 @@ fn note_row(note: Note, depth: Int, source: Source) -> Row {
     rupees(note.amount),
     "{evidence.join(" + ")} = {rupees(note.purchases)}",
   ]
-  Row { date: note.date, depth, rank: rank_of(note), cells }
+  PrintedRow { date: note.date, depth, rank: rank_of(note), cells }
 }
 
 fn rank_of(note: Note) -> (Int, Int) { (note.serial.device, note.serial.number) }

@@ -1,4 +1,4 @@
-import ./diary
+import ./diary { Row }
 import ./documents { Slip }
 import ./plan { Plan }
 import ./samples { april, day, diary_of, merge, order, return_row, returned, sale, serial }
@@ -35,7 +35,7 @@ test "both devices list every document in the same order, with its evidence" {
     """
 }
 
-fn first_statement(rows: [diary.Row]) -> Text {
+fn first_statement(rows: [Row]) -> Text {
   plan = Plan.of_diary(diary_of(rows), Scheme.standard())
   statement(april(0), simulation.run(plan).accounts()[april(0)], plan.source)
 }
