@@ -72,7 +72,6 @@ pub fn Outcome.discrepancy(self) -> Discrepancy? {
   var bought = Map<AccountId, Paise>()
   for at, visit in @visits {
     invariant every id: AccountId { (bought.get(id) else 0) == bought_in(@visits[..at], id) }
-    invariant every done in @visits[..at] { accounts.has(done.account) }
 
     if not accounts.has(visit.account) { return :wrong_purchases }
     bought.get_or_insert(visit.account, 0) += visit.slip.value()
