@@ -67,6 +67,13 @@ pub spec fn Account.difference(self) -> Int {
   @chain.scheme.rebate(@chain.purchases) - @documents.values().sum(document => document.credit())
 }
 
+// Whether a settled account still has a petty note to issue.
+pub fn Account.is_holding_back(self) -> Bool {
+  claim result == (@difference() != 0)
+
+  @net_credit() != @chain.scheme.rebate(@purchases())
+}
+
 // Every overlap is offset, and the net credit is the rebate due, apart from a petty difference.
 pub spec fn Account.is_settled(self) -> Bool {
   @fallen.is_empty() and @difference().abs() < @chain.scheme.min_note

@@ -132,7 +132,13 @@ fn World.close(edit self, day: time.Date) {
 // Devices that agree all hold back the same notes. Only the first issues them, so none overlap.
 fn World.release_petty_notes(edit self) {
   edit node = @nodes.get(0) else return
-  for id in node.device.books.accounts.keys() { node.device.release(id, @today) }
+  waiting = node.device.books.accounts.filter_map((id, account) => if account.is_holding_back() {
+    id
+  } else {
+    none
+  })
+
+  for id in waiting { node.device.release(id, @today) }
   node.device.save()
 }
 
