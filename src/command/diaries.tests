@@ -202,3 +202,16 @@ test "each slip of a diary counts once, and no meeting or fault changes a shop's
     }
   })
 }
+
+const readme: [u8] = embed "../../README.md"
+
+fn readme_between(start: Str, end: Str) -> Text {
+  text = readme.utf8() else panic("README.md is UTF-8")
+  rest = text.cut_text(start).1 else panic("README.md has its example")
+  rest.cut_text(end).0
+}
+
+test "the example in README.md prints what it shows" with scenarios {
+  file = readme_between("<<'END'\n", "END\n")
+  with_tool(() => expect_printed(settle(file), readme_between("```text\n", "```")))
+}
