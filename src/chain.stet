@@ -41,7 +41,7 @@ pub spec fn Chain.times_held(self, slip: Slip) -> Int {
   times_covered(@notes, slip) + @uncovered.count_of(slip)
 }
 
-// Which of two overlapping notes stands, as NOTES.md words it.
+// Which of two overlapping notes stands, as README.md words it.
 pub spec fn beats(note: Note, rival: Note) -> Bool {
   if note.date != rival.date { return note.date < rival.date }
   if note.covers.size != rival.covers.size { return note.covers.size > rival.covers.size }
